@@ -1,0 +1,50 @@
+// The box of crayons that a sheet may ask for.
+import colors
+
+// `wax` is how the crayon looks on paper.
+pub table Crayon | title: Str    | wax: u32 {
+  red            | "red"         | 0xe5262b
+  dark_red       | "dark red"    | 0x8f1420
+  orange         | "orange"      | 0xff8c1a
+  yellow         | "yellow"      | 0xffe330
+  light_green    | "light green" | 0x9be06a
+  green          | "green"       | 0x229c3a
+  dark_green     | "dark green"  | 0x0f5c28
+  turquoise      | "turquoise"   | 0x25c4bc
+  light_blue     | "light blue"  | 0x9bd4f5
+  blue           | "blue"        | 0x2060e0
+  dark_blue      | "dark blue"   | 0x14207d
+  purple         | "purple"      | 0x7d2ca0
+  lavender       | "lavender"    | 0xc5a3e8
+  magenta        | "magenta"     | 0xe52cb0
+  pink           | "pink"        | 0xffa3c4
+  peach          | "peach"       | 0xffd3ad
+  tan            | "tan"         | 0xd2aa73
+  brown          | "brown"       | 0x86502a
+  gray           | "gray"        | 0x969696
+  black          | "black"       | 0x222222
+  white          | "white"       | 0xffffff
+}
+
+pub fn Crayon.color(self) -> colors.Color {
+  colors.rgb(u8.wrap(@wax >> 16), u8.wrap(@wax >> 8), u8.wrap(@wax))
+}
+
+// Returns the crayon for a CSS color, or none if the text isn't a color.
+pub fn for_css(text: Str) -> Crayon? {
+  // A name is taken at its word, since CSS's "brown", for one, is nearer to a red crayon.
+  name = text.lower_ascii()
+  Crayon.all.first_where(crayon => crayon.title.replace(" ", "") == name)
+    else nearest(try colors.parse(text))
+}
+
+fn nearest(color: colors.Color) -> Crayon {
+  Crayon.all.min_by(crayon => difference(crayon.color(), color)) else panic("the box isn't empty")
+}
+
+// Lightness counts for less than hue, since a child can press harder or more softly.
+fn difference(first: colors.Color, second: colors.Color) -> F64 {
+  (l1, a1, b1) = first.to_oklab()
+  (l2, a2, b2) = second.to_oklab()
+  0.25 * (l1 - l2).powi(2) + (a1 - a2).powi(2) + (b1 - b2).powi(2)
+}
