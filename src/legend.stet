@@ -1,0 +1,113 @@
+// Gives each crayon a range of answers, and deals out problems whose answers select the right one.
+import random
+import ./crayons { Crayon }
+import ./problems { Kinds, Problem }
+
+// The ranges are fitted to this many problems of each kind, so that the kinds are evenly mixed.
+const sample_size = 1000
+
+// The answers from `low` to `high`, including both, select `crayon`.
+pub data Band { crayon: Crayon, low: Int, high: Int }
+
+pub fn Band.has(self, answer: Int) -> Bool { @low <= answer <= @high }
+
+pub type Legend { pub readonly bands: List<Band> }
+  // The ranges rise, and never overlap.
+  claim every later in 0..@bands.size {
+    every earlier in 0..later { @bands[earlier].high < @bands[later].low }
+  }
+
+// The answer is in exactly one of the legend's ranges, and that range is the crayon's.
+pub spec fn Legend.selects(self, answer: Int, crayon: Crayon) -> Bool {
+  any i in 0..@bands.size {
+    @bands[i].crayon == crayon
+      and every j in 0..@bands.size { (@bands[j].low <= answer <= @bands[j].high) == (j == i) }
+  }
+}
+
+pub data Deal { legend: Legend, problems: List<Problem> }
+
+pub data TooFewAnswers { answer_count: Int, crayon_count: Int }
+
+// Returns a legend, and a problem for each item of `wanted` whose answer selects that crayon.
+pub fn deal(wanted: [Crayon], kinds: Kinds, edit rng: random.Rng) -> Deal {
+  claim if succeeds {
+    result.problems.size == wanted.size
+      and every i in 0..wanted.size { result.legend.selects(result.problems[i].answer, wanted[i]) }
+  }
+
+  claim if succeeds {
+    every problem in result.problems {
+      any kind in kinds { kind.allows(problem) }
+    }
+  }
+
+  sample = draw_sample(kinds, edit rng)
+  legend = divide_answers(sample.map(problem => Int(problem.answer)).sorted(), wanted, edit rng)
+  var problems = List<Problem>(), uses = Map<Problem, Int>()
+  for crayon in wanted {
+    problem = least_used(sample, legend, crayon, uses)
+    uses.increment(problem)
+    problems.push(problem)
+  }
+
+  Deal { legend, problems }
+}
+
+fn draw_sample(kinds: Kinds, edit rng: random.Rng) -> List<Problem> {
+  claim every problem in result {
+    any kind in kinds { kind.allows(problem) }
+  }
+
+  var sample = List<Problem>()
+  for _ in 0..sample_size * kinds.size { sample.push(kinds[rng.below(kinds.size)].draw(edit rng)) }
+  sample
+}
+
+// A problem only comes up twice once all of its crayon's problems have been used.
+fn least_used(
+  sample: [Problem],
+  legend: Legend,
+  crayon: Crayon,
+  uses: Map<Problem, Int>,
+) -> Problem {
+  claim sample.has(result) and legend.selects(result.answer, crayon)
+
+  band = legend.bands.first_where(each => each.crayon == crayon)
+    else panic("every wanted crayon has a range")
+  sample.filter(problem => band.has(problem.answer)).min_by(problem => uses.get(problem) else 0)
+    else panic("every range has an answer from the sample")
+}
+
+// Splits the sample's sorted answers among the crayons, in a random order. A crayon that has more
+// shards gets more of the sample, so that its problems repeat less.
+fn divide_answers(answers: [Int], wanted: [Crayon], edit rng: random.Rng) -> Legend {
+  var crayons = Crayon.all.filter(crayon => wanted.has(crayon))
+  rng.shuffle(edit crayons)
+  distinct = Set.of(answers).keys()
+  if distinct.size < crayons.size {
+    fail TooFewAnswers { answer_count: distinct.size, crayon_count: crayons.size }
+  }
+
+  // The extra weight keeps a rare crayon's range from shrinking to one telltale answer.
+  weights = crayons.map(crayon => wanted.count(each => each == crayon) + 4)
+  var legend = Legend { bands: [] }, taken = 0
+  for i, crayon in crayons {
+    fair_high = answers[(answers.size * weights[..i + 1].sum()).ceil_div(weights.sum()) - 1]
+
+    // It takes at least one answer, and leaves at least one for each crayon after it.
+    taken = distinct
+      .partition_point(answer => answer <= fair_high)
+      .clamp(taken + 1, distinct.size - (crayons.size - 1 - i))
+    low = if legend.bands.last() is some(before) { before.high + 1 } else { distinct[0] }
+    legend.add(Band { crayon, low, high: distinct[taken - 1] })
+  }
+
+  legend
+}
+
+fn Legend.add(edit self, band: Band) {
+  require @bands.all(earlier => earlier.high < band.low)
+
+  @bands.push(band)
+}
