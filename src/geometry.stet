@@ -1,0 +1,157 @@
+// Exact geometry on the page. Lengths are whole hundredths of a millimeter, and y runs downward.
+
+pub const mm = 100
+
+pub data Point { x: Int, y: Int }
+
+pub Point is Ordered
+
+pub data Edge { start: Point, end: Point }
+
+// A rectangle, including its sides.
+pub data Rect { left: Int, top: Int, right: Int, bottom: Int }
+
+// The part of the page that some closed rings of edges enclose. Its outer rings run clockwise, and
+// its holes counterclockwise, so it always lies to the right of its edges.
+pub data Region { edges: List<Edge> }
+
+pub fn Edge.dx(self) -> Int { @end.x - @start.x }
+pub fn Edge.dy(self) -> Int { @end.y - @start.y }
+pub fn Edge.length(self) -> F64 { F64(@dx() * @dx() + @dy() * @dy()).sqrt() }
+pub fn Edge.reversed(self) -> Edge { Edge { start: @end, end: @start } }
+
+// Positive if the point is to the right of the edge's line, negative if it's to the left, and zero
+// if it's on it.
+pub fn Edge.side(self, point: Point) -> Int {
+  @dx() * (point.y - @start.y) - @dy() * (point.x - @start.x)
+}
+
+pub fn Edge.bounds(self) -> Rect {
+  Rect {
+    left: min(@start.x, @end.x),
+    top: min(@start.y, @end.y),
+    right: max(@start.x, @end.x),
+    bottom: max(@start.y, @end.y),
+  }
+}
+
+// Returns the point that's `part / whole` of the way along the edge, with halves rounded up.
+pub fn Edge.point_at(self, part: Int, whole: Int) -> Point {
+  require whole > 0
+
+  Point {
+    x: @start.x + (2 * @dx() * part + whole).floor_div(2 * whole),
+    y: @start.y + (2 * @dy() * part + whole).floor_div(2 * whole),
+  }
+}
+
+// Returns the point nearest to where the edges cross or touch, or none if they don't or are
+// parallel.
+pub fn Edge.crossing(self, other: Edge) -> Point? {
+  before = other.side(@start)
+  after = other.side(@end)
+  if before.sign() == after.sign() { return none }
+  if @side(other.start).sign() == @side(other.end).sign() { return none }
+
+  @point_at(before.abs(), (before - after).abs())
+}
+
+pub fn Rect.width(self) -> Int { @right - @left }
+pub fn Rect.height(self) -> Int { @bottom - @top }
+pub fn Rect.center(self) -> Point { Point { x: (@left + @right) / 2, y: (@top + @bottom) / 2 } }
+
+pub fn Rect.has(self, point: Point) -> Bool {
+  @left <= point.x <= @right and @top <= point.y <= @bottom
+}
+
+// In clockwise order.
+pub fn Rect.corners(self) -> [Point; 4] {
+  [
+    Point { x: @left, y: @top },
+    Point { x: @right, y: @top },
+    Point { x: @right, y: @bottom },
+    Point { x: @left, y: @bottom },
+  ]
+}
+
+// Returns the edges that join the corners in order, and the last to the first.
+pub fn ring_through(corners: [Point]) -> List<Edge> {
+  List.filled_by(corners.size, i => Edge {
+    start: corners[i],
+    end: corners[(i + 1) % corners.size],
+  })
+}
+
+pub fn bounds(edges: [Edge]) -> Rect {
+  require edges.size > 0
+
+  var all = edges[0].bounds()
+  for edge in edges {
+    one = edge.bounds()
+    all.left = min(all.left, one.left)
+    all.top = min(all.top, one.top)
+    all.right = max(all.right, one.right)
+    all.bottom = max(all.bottom, one.bottom)
+  }
+
+  all
+}
+
+// Returns the area that closed rings enclose, where a counterclockwise ring counts as negative.
+pub fn area(edges: [Edge]) -> F64 {
+  F64(edges.sum(edge => edge.start.x * edge.end.y - edge.end.x * edge.start.y)) / 2.0
+}
+
+// Returns how many times closed rings wind clockwise around the point. It counts the edges that
+// pass strictly to the left of it.
+pub fn winding(edges: [Edge], point: Point) -> Int {
+  edges.sum(edge => {
+    if edge.end.y <= point.y < edge.start.y and edge.side(point) > 0 { return 1 }
+    if edge.start.y <= point.y < edge.end.y and edge.side(point) < 0 { return -1 }
+    0
+  })
+}
+
+pub fn Region.area(self) -> F64 { area(@edges) }
+pub fn Region.has(self, point: Point) -> Bool { winding(@edges, point) != 0 }
+
+// Leaves out any edge that's there in both directions, since it has the region on both sides. So
+// the edges of two neighbors make the region that covers both.
+pub fn Region.enclosed_by(edges: [Edge]) -> Region {
+  all = Set.of(edges)
+  Region { edges: edges.filter(edge => not all.has(edge.reversed())) }
+}
+
+// Links edges that don't cross into rings, by taking the sharpest right turn at each corner. As
+// many edges have to leave each corner as arrive there.
+pub fn rings(edges: [Edge]) -> List<List<Edge>> {
+  leaving = edges.group_by(edge => edge.start)
+  var found = List<List<Edge>>(), used = Set<Edge>()
+  for first in edges {
+    var ring = List<Edge>(), edge = first
+    while used.add(edge) {
+      ring.push(edge)
+      edge = sharpest_right(edge, leaving.get(edge.end) else panic("the rings are closed"))
+    }
+
+    if not ring.is_empty() { found.push(ring) }
+  }
+
+  found
+}
+
+fn sharpest_right(arrival: Edge, choices: [Edge]) -> Edge {
+  var best = choices[0]
+  for choice in choices[1..] {
+    (turn, best_turn) = (turn_rank(arrival, choice), turn_rank(arrival, best))
+    if turn > best_turn or (turn == best_turn and best.side(choice.end) > 0) { best = choice }
+  }
+
+  best
+}
+
+// Ranks turning back, to the left, straight on and to the right, in that order.
+fn turn_rank(arrival: Edge, next: Edge) -> Int {
+  side = arrival.side(next.end).sign()
+  if side == 0 and arrival.dx() * next.dx() + arrival.dy() * next.dy() < 0 { -2 } else { side }
+}
