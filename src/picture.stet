@@ -1,0 +1,89 @@
+// A picture made of colored polygons, and the same picture fitted into a frame on the page.
+import vectors { Vec2 }
+import ./crayons { Crayon }
+import ./geometry { Edge, Point, Rect }
+
+pub type Spot = Vec2<F64>
+
+// How a shape that overlaps itself is filled, as in SVG.
+pub type FillRule = nonzero | evenodd
+
+pub data Shape { crayon: Crayon, fill_rule: FillRule, polygons: List<List<Spot>> }
+
+// The visible part runs from (0, 0) to (1, 1), and `aspect` is its width over its height. Later
+// shapes cover earlier ones.
+pub data Picture { aspect: F64, shapes: List<Shape> }
+
+type Layer { crayon: Crayon, fill_rule: FillRule, edges: List<Edge>, bounds: Rect }
+
+pub type FramedPicture { pub readonly frame: Rect, layers: List<Layer> }
+
+// Stretches the picture over the frame, and cuts off whatever lies outside.
+pub fn Picture.framed(self, frame: Rect) -> FramedPicture {
+  layers = @shapes.filter_map(shape => {
+    edges = shape.polygons.flat_map(polygon => {
+      geometry.ring_through(crop(polygon).map(spot => place(spot, frame)))
+    })
+
+    if edges.is_empty() { return none }
+    Layer {
+      crayon: shape.crayon,
+      fill_rule: shape.fill_rule,
+      edges,
+      bounds: geometry.bounds(edges),
+    }
+  })
+
+  FramedPicture { frame, layers }
+}
+
+// The color of the topmost shape at the point. Where there's none, the paper shows.
+pub fn FramedPicture.crayon_at(self, point: Point) -> Crayon {
+  @layers.last_where(layer => layer.covers(point))?.crayon else :white
+}
+
+// The frame's sides and every shape's edges, even those that are covered up.
+pub fn FramedPicture.lines(self) -> List<Edge> {
+  geometry.ring_through(@frame.corners()) + @layers.flat_map(layer => layer.edges)
+}
+
+fn Layer.covers(self, point: Point) -> Bool {
+  if not @bounds.has(point) { return false }
+
+  turns = geometry.winding(@edges, point)
+  match @fill_rule {
+    :nonzero => turns != 0
+    :evenodd => turns % 2 != 0
+  }
+}
+
+fn place(spot: Spot, frame: Rect) -> Point {
+  Point {
+    x: frame.left + portion(spot.x, frame.width()),
+    y: frame.top + portion(spot.y, frame.height()),
+  }
+}
+
+fn portion(fraction: F64, whole: Int) -> Int {
+  (fraction * F64(whole)).round().to_int(0, whole) else panic("the polygon was cropped")
+}
+
+fn crop(polygon: [Spot]) -> List<Spot> {
+  left = keep_where(polygon, spot => spot.x)
+  top = keep_where(left, spot => spot.y)
+  right = keep_where(top, spot => 1.0 - spot.x)
+  keep_where(right, spot => 1.0 - spot.y)
+}
+
+// Cuts a polygon along a line, and keeps the side where `depth` isn't negative.
+fn keep_where(polygon: [Spot], depth: fn(Spot) -> F64) -> List<Spot> {
+  var kept = List<Spot>()
+  for i, spot in polygon {
+    next = polygon[(i + 1) % polygon.size]
+    (here, there) = (depth(spot), depth(next))
+    if here >= 0.0 { kept.push(spot) }
+    if (here >= 0.0) != (there >= 0.0) { kept.push(spot.mix(next, here / (here - there))) }
+  }
+
+  kept
+}

@@ -1,0 +1,174 @@
+// Reads a picture from an SVG file. What would change the picture and can't be read is refused.
+import colors
+import html { Tag }
+import scan
+import vectors { vec2 }
+import ./crayons { Crayon }
+import ./picture { FillRule, Picture, Shape, Spot }
+import ./svg_syntax { Transform, Unreadable }
+
+// A corner may be this many times the picture's size away from it. Any farther, and cropping its
+// polygon would lose too much precision.
+const max_distance = 1e6
+
+pub data BadPicture { line: Int, reason: Text }
+
+// What an element passes down to those inside it.
+type Style {
+  transform: Transform,
+  fill: Crayon? = :black,
+  fill_rule: FillRule = :nonzero,
+  is_drawn: Bool = true,
+}
+
+type Element { name: Text, style: Style }
+
+type Reader { picture: Picture? = none, open: List<Element> = [] }
+
+pub fn read_picture(text: Str) -> Picture {
+  var reader = Reader {}, tokens = html.tokenizer(text), offset = 0
+  {
+    while tokens.next() is some(token) {
+      if token is :start(tag) { reader.start(tag) }
+      if token is :end(name) { reader.end(name) }
+      offset = tokens.position
+    }
+
+    reader.finish()
+  } catch Unreadable { reason } {
+    fail BadPicture { line: scan.position(text, offset).line, reason }
+  }
+}
+
+fn Reader.start(edit self, tag: Tag) {
+  if tag.name == "style" {
+    fail Unreadable { reason: "style sheets aren't supported, so give each shape its own fill" }
+  }
+
+  inherited = if @open.last() is some(parent) { parent.style } else { @start_picture(tag) }
+  var style = inherited
+  if never_drawn(tag.name) or property(tag, "display") == "none" { style.is_drawn = false }
+  if style.is_drawn {
+    style = restyle(style, tag)
+    if tag.name != "g" and not @open.is_empty() { @add_shape(tag, style) }
+  }
+
+  if not tag.is_self_closing { @open.push(Element { name: tag.name, style }) }
+}
+
+fn Reader.end(edit self, name: Str) {
+  if @open.pop()?.name != name {
+    fail Unreadable { reason: "</{name}> doesn't match its start" }
+  }
+}
+
+fn Reader.finish(self) -> Picture {
+  if @open.last() is some(element) { fail Unreadable { reason: "<{element.name}> isn't closed" } }
+  @picture else fail Unreadable { reason: "this isn't an SVG file" }
+}
+
+fn Reader.start_picture(edit self, tag: Tag) -> Style {
+  if tag.name != "svg" or @picture is not none {
+    fail Unreadable { reason: "this isn't an SVG file" }
+  }
+
+  view: List<F64> = if tag.get("viewbox") is some(box) {
+    svg_syntax.numbers(box)
+  } else {
+    [0.0, 0.0, length(tag, "width"), length(tag, "height")]
+  }
+
+  no_size = Unreadable { reason: "<svg> needs a viewBox, or a width and a height" }
+  [left, top, width, height] = view else fail no_size
+  if width <= 0.0 or height <= 0.0 { fail no_size }
+
+  @picture = Picture { aspect: width / height, shapes: [] }
+  Style {
+    transform: Transform.scale(1.0 / width, 1.0 / height).after(Transform.shift(-left, -top)),
+  }
+}
+
+fn Reader.add_shape(edit self, tag: Tag, style: Style) {
+  figure = Figure.from_name(tag.name)
+    else fail Unreadable { reason: "<{tag.name}> isn't supported, so redraw it as polygons" }
+  crayon = style.fill else return
+  polygons = figure.polygons(tag).map(corners => corners.map(spot => style.transform.apply(spot)))
+  if not polygons.all(corners => corners.all(is_near)) {
+    fail Unreadable { reason: "<{tag.name}> reaches too far outside the picture" }
+  }
+
+  edit picture = @picture else panic("a shape is inside <svg>")
+  picture.shapes.push(Shape { crayon, fill_rule: style.fill_rule, polygons })
+}
+
+fn is_near(spot: Spot) -> Bool {
+  spot.x.abs() <= max_distance and spot.y.abs() <= max_distance
+}
+
+// These hold descriptions, definitions or a drawing program's own settings, or have nothing to
+// fill.
+fn never_drawn(name: Str) -> Bool {
+  name is "title" | "desc" | "metadata" | "defs" | "line" or name.contains(":")
+}
+
+fn restyle(inherited: Style, tag: Tag) -> Style {
+  for effect in ["clip-path", "mask", "transform"] {
+    if (property(tag, effect) else "none") != "none" {
+      fail Unreadable { reason: "{effect} isn't supported" }
+    }
+  }
+
+  var style = inherited
+  if property(tag, "fill") is some(fill) { style.fill = read_fill(fill) }
+  if property(tag, "fill-rule") is some(rule) {
+    style.fill_rule = FillRule.from_name(rule)
+      else fail Unreadable { reason: "\"{rule}\" isn't a fill rule" }
+  }
+
+  style
+}
+
+fn read_fill(fill: Str) -> Crayon? {
+  if fill == "none" or colors.parse(fill)?.alpha() == 0 { return none }
+  crayons.for_css(fill) else fail Unreadable { reason: "the fill \"{fill}\" isn't a plain color" }
+}
+
+// The style attribute wins over an attribute with the property's name.
+fn property(tag: Tag, name: Str) -> Str? {
+  var found = tag.get(name)
+  for declaration in (tag.get("style") else "").split(';') {
+    (key, value) = declaration.cut(':')
+    if key.trim() == name { found = value }
+  }
+
+  value = (try found).trim()
+  if value == "inherit" { none } else { value }
+}
+
+// The elements that can be read as polygons.
+type Figure = polygon | polyline | rect
+
+fn Figure.polygons(self, tag: Tag) -> List<List<Spot>> {
+  match self {
+    :polygon | :polyline => [svg_syntax.points(tag.get("points") else "")]
+    :rect => [rectangle(tag)]
+  }
+}
+
+fn rectangle(tag: Tag) -> List<Spot> {
+  (left, top) = (length(tag, "x"), length(tag, "y"))
+  (right, bottom) = (left + size(tag, "width"), top + size(tag, "height"))
+  [vec2(left, top), vec2(right, top), vec2(right, bottom), vec2(left, bottom)]
+}
+
+fn size(tag: Tag, name: Str) -> F64 {
+  value = length(tag, name)
+  if value < 0.0 { fail Unreadable { reason: "{name} can't be negative" } }
+  value
+}
+
+// As in SVG, a length that's left out is zero.
+fn length(tag: Tag, name: Str) -> F64 {
+  text = tag.get(name) else return 0.0
+  svg_syntax.number(text.trim().trim_suffix("px"))
+}

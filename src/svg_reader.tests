@@ -1,0 +1,80 @@
+import ./geometry { Rect }
+import ./sketch { at }
+
+fn svg(body: Str) -> Text { "<svg viewBox='0 0 4 4'>\n{body}\n</svg>" }
+
+// Returns the first letter of the color in each square of a 4 by 4 grid, with a dot for white.
+fn sampled(text: Str) -> Text {
+  framed = read_picture(text).framed(Rect { left: 0, top: 0, right: 400, bottom: 400 })
+  var letters = ""
+  for i in 0..16 {
+    if i > 0 and i % 4 == 0 { letters.add(" ") }
+    crayon = framed.crayon_at(at(i % 4 * 100 + 50, i / 4 * 100 + 50))
+    letters.add(if crayon == :white { "." } else { crayon.name[..1] })
+  }
+
+  letters
+}
+
+fn drawn(body: Str) -> Text { sampled(svg(body)) }
+
+fn refusal(text: Str) -> Text {
+  _ = read_picture(text) catch e { return "{e.line}: {e.reason}" }
+  "accepted"
+}
+
+test "later shapes cover earlier ones, and what's outside is cropped" {
+  expect drawn(
+    "<rect width='3' height='2px' fill='red'/><polygon points='2-9,99-9 99,3 2,3' fill='green'/>"
+  ) == "rrgg rrgg ..gg ...."
+  expect sampled("<svg viewBox='-8 2 8 4'><rect x='-4' y='5' width='2' height='1'/></svg>")
+    == ".... .... .... ..b."
+  expect sampled(
+    "<?xml version='1.0'?><svg width='8' height='8'><rect width='2' height='4'/></svg>"
+  ) == "b... b... .... ...."
+}
+
+test "a fill is inherited, and the style attribute wins" {
+  expect drawn("""
+    <g fill='red'><rect width='1' height='1'/>
+      <rect x='1' width='1' height='1' fill='pink' style='stroke: red; fill: #ff0'></rect>
+      <rect x='2' width='1' height='1' fill='inherit'/></g>
+    <rect x='3' width='1' height='1'/>
+    """)
+    == "ryrb .... .... ...."
+}
+
+test "what SVG wouldn't fill is left out" {
+  square = "<rect width='4' height='4'/>"
+  expect drawn(
+    each(
+      "<defs>{square}</defs>",
+      "<g display='none'>{square}</g>",
+      "<g fill='none'>{square}</g>",
+      "<g fill='transparent'>{square}</g>",
+      "<title>Cat</title><sodipodi:namedview/><line x2='4'/><!-- {square} -->",
+    )
+  ) == ".... .... .... ...."
+}
+
+test "the fill rule decides whether a doubled loop is a hole" {
+  loops = "points='0,0 4,0 4,4 0,4 0,0 1,1 3,1 3,3 1,3 1,1' fill='red'"
+  expect drawn("<polygon {loops}/>").contains(" rrrr rrrr ")
+  expect drawn("<polygon {loops} fill-rule='evenodd'/>").contains(" r..r r..r ")
+}
+
+test refusal {
+  "a cat"                            => "1: this isn't an SVG file"
+  "<svg/>"                           => "1: <svg> needs a viewBox, or a width and a height"
+  "<svg viewBox='0 0 4 4'>\n<rect"   => "2: <svg> isn't closed"
+  svg("<g>")                         => "3: </svg> doesn't match its start"
+  svg("<text>Hi</text>")             => "2: <text> isn't supported, so redraw it as polygons"
+  svg("<use fill='none'/>")          => "2: <use> isn't supported, so redraw it as polygons"
+  svg("<defs><style/></defs>")       => "2: style sheets aren't supported, so give each shape its own fill"
+  svg("<g mask='url(#a)'/>")         => "2: mask isn't supported"
+  svg("<rect fill='url(#a)'/>")      => "2: the fill \"url(#a)\" isn't a plain color"
+  svg("<rect width='-1'/>")          => "2: width can't be negative"
+  svg("<rect width='nan'/>")         => "2: \"nan\" isn't a plain number"
+  svg("<polygon points='1 2 3'/>")   => "2: a number is missing"
+  svg("<polygon points='1e300 0'/>") => "2: <polygon> reaches too far outside the picture"
+}
