@@ -1,0 +1,109 @@
+// Finds room inside a region. A search proposes a point, and an exact test decides what fits there.
+import ./geometry { Edge, Point, Rect, Region, mm }
+
+const row_spacing = 2 * mm
+const min_rows = 5
+
+// How many of the best first guesses are improved.
+const climbers = 3
+
+// Whether the point that's `part / whole` of the way along the edge is in the rectangle.
+pub spec fn is_in_at(edge: Edge, rect: Rect, part: Int, whole: Int) -> Bool {
+  x = edge.start.x * whole + (edge.end.x - edge.start.x) * part
+  y = edge.start.y * whole + (edge.end.y - edge.start.y) * part
+  rect.left * whole <= x <= rect.right * whole and rect.top * whole <= y <= rect.bottom * whole
+}
+
+pub spec fn never_touches(edge: Edge, rect: Rect) -> Bool {
+  every whole: Int {
+    every part in 0..=whole { whole == 0 or not is_in_at(edge, rect, part, whole) }
+  }
+}
+
+// The rectangle's center is in the region, and no point of the region's outline is in the
+// rectangle.
+pub spec fn is_inside(rect: Rect, region: Region) -> Bool {
+  region.has(rect.center()) and every edge in region.edges { never_touches(edge, rect) }
+}
+
+pub fn fits(rect: Rect, region: Region) -> Bool {
+  claim if result { is_inside(rect, region) }
+
+  region.has(rect.center()) and region.edges.all(edge => misses(edge, rect))
+}
+
+fn misses(edge: Edge, rect: Rect) -> Bool {
+  claim if result { never_touches(edge, rect) }
+
+  span = edge.bounds()
+  if span.right < rect.left or rect.right < span.left { return true }
+  if span.bottom < rect.top or rect.bottom < span.top { return true }
+
+  corners = rect.corners()
+  corners.all(corner => edge.side(corner) > 0) or corners.all(corner => edge.side(corner) < 0)
+}
+
+// Looks for the center of the largest rectangle in the region that's `aspect` times as wide as it's
+// high. Returns none if it finds no whole point in the region, as in a hairline.
+pub fn roomiest(region: Region, aspect: F64) -> Point? {
+  guesses = midpoints(region).map(point => (point, clearance(region, point, aspect)))
+  guesses
+    .sorted_by(guess => -guess.1)
+    .first_items(climbers)
+    .map(guess => climb(region, guess.0, aspect))
+    .max_by(point => clearance(region, point, aspect))
+}
+
+// Returns the middle of each stretch where one of some evenly spaced rows runs through the region.
+fn midpoints(region: Region) -> List<Point> {
+  bounds = geometry.bounds(region.edges)
+  rows = max(min_rows, bounds.height() / row_spacing)
+  var found = List<Point>()
+  for row in 0..rows {
+    y = bounds.top + bounds.height() * (2 * row + 1) / (2 * rows)
+    crossings = region.edges
+      .filter(edge => (edge.start.y <= y) != (edge.end.y <= y))
+      .map(edge => edge.point_at((y - edge.start.y).abs(), edge.dy().abs()).x)
+    for pair in crossings.sorted().chunks(2) {
+      if pair[1] - pair[0] >= 2 { found.push(Point { x: (pair[0] + pair[1]) / 2, y }) }
+    }
+  }
+
+  found
+}
+
+// Moves the point for as long as that gives it more room, in ever smaller steps.
+fn climb(region: Region, start: Point, aspect: F64) -> Point {
+  var best = start, room = clearance(region, start, aspect), step = 2 * row_spacing
+  while step >= mm / 10 {
+    before = best
+    for (dx, dy) in [(1, 0), (-1, 0), (0, 1), (0, -1), (1, 1), (1, -1), (-1, 1), (-1, -1)] {
+      point = Point { x: best.x + dx * step, y: best.y + dy * step }
+      room_there = clearance(region, point, aspect)
+      if room_there > room and region.has(point) {
+        best = point
+        room = room_there
+      }
+    }
+
+    if best == before { step /= 2 }
+  }
+
+  best
+}
+
+// Returns half the height that a rectangle can grow to around the point, before it meets an edge.
+fn clearance(region: Region, point: Point, aspect: F64) -> F64 {
+  var least = F64.infinity()
+  for edge in region.edges {
+    span = edge.bounds()
+    across = F64(max(span.left - point.x, point.x - span.right)) / aspect
+    down = F64(max(span.top - point.y, point.y - span.bottom))
+    if across >= least or down >= least { continue }
+
+    to_line = F64(edge.side(point).abs()) / (F64(edge.dx().abs()) + F64(edge.dy().abs()) * aspect)
+    least = min(least, max(to_line, max(across, down)))
+  }
+
+  least
+}
