@@ -64,6 +64,15 @@ pub fn Rect.has(self, point: Point) -> Bool {
   @left <= point.x <= @right and @top <= point.y <= @bottom
 }
 
+pub fn Rect.around(center: Point, half_width: Int, half_height: Int) -> Rect {
+  Rect {
+    left: center.x - half_width,
+    top: center.y - half_height,
+    right: center.x + half_width,
+    bottom: center.y + half_height,
+  }
+}
+
 // In clockwise order.
 pub fn Rect.corners(self) -> [Point; 4] {
   [

@@ -100,6 +100,8 @@ fn divide_answers(answers: [Int], wanted: [Crayon], edit rng: random.Rng) -> Leg
       .partition_point(answer => answer <= fair_high)
       .clamp(taken + 1, distinct.size - (crayons.size - 1 - i))
     low = if legend.bands.last() is some(before) { before.high + 1 } else { distinct[0] }
+
+    // allow(slow-guard): there are only as many bands as crayons.
     legend.add(Band { crayon, low, high: distinct[taken - 1] })
   }
 

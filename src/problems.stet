@@ -41,6 +41,35 @@ pub spec fn Kind.allows(self, problem: Problem) -> Bool {
   }
 }
 
+// The largest numbers that may stand to the left and to the right of the sign.
+pub data Operands { left: Int, right: Int }
+
+pub fn Operands.cover(self, problem: Problem) -> Bool {
+  problem.left <= @left and problem.right <= @right
+}
+
+pub fn largest_operands(kinds: Kinds) -> Operands {
+  claim every problem: Problem {
+    every kind in kinds {
+      if kind.allows(problem) { result.cover(problem) }
+    }
+  }
+
+  var largest = Operands { left: 1, right: 1 }
+  for kind in kinds {
+    (left, right) = match kind.operation {
+      :add => (kind.limit - 1, kind.limit - 1)
+      :subtract => (kind.limit, kind.limit - 1)
+      :multiply => (kind.limit, kind.limit)
+      :divide => (kind.limit * kind.limit, kind.limit)
+    }
+
+    largest = Operands { left: max(largest.left, left), right: max(largest.right, right) }
+  }
+
+  largest
+}
+
 pub fn Kind.draw(self, edit rng: random.Rng) -> Problem {
   claim @allows(result)
 
