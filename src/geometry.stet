@@ -2,6 +2,10 @@
 
 pub const mm = 100
 
+// A region is sampled along rows that are this far apart, or closer if it's small.
+const row_spacing = 2 * mm
+const min_rows = 5
+
 pub data Point { x: Int, y: Int }
 
 pub Point is Ordered
@@ -123,6 +127,25 @@ pub fn winding(edges: [Edge], point: Point) -> Int {
 
 pub fn Region.area(self) -> F64 { area(@edges) }
 pub fn Region.has(self, point: Point) -> Bool { winding(@edges, point) != 0 }
+
+// Returns the stretches where some evenly spaced rows run through the region, leaving out those too
+// short to have a whole point between their ends.
+pub fn Region.stretches(self) -> List<Edge> {
+  box = bounds(@edges)
+  rows = max(min_rows, box.height() / row_spacing)
+  var found = List<Edge>()
+  for row in 0..rows {
+    y = box.top + box.height() * (2 * row + 1) / (2 * rows)
+    crossings = @edges
+      .filter(edge => (edge.start.y <= y) != (edge.end.y <= y))
+      .map(edge => edge.point_at((y - edge.start.y).abs(), edge.dy().abs()))
+    for pair in crossings.sorted().chunks(2) {
+      if pair[1].x - pair[0].x >= 2 { found.push(Edge { start: pair[0], end: pair[1] }) }
+    }
+  }
+
+  found
+}
 
 // Leaves out any edge that's there in both directions, since it has the region on both sides. So
 // the edges of two neighbors make the region that covers both.

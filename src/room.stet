@@ -1,9 +1,6 @@
 // Finds room inside a region. A search proposes a point, and an exact test decides what fits there.
 import ./geometry { Edge, Point, Rect, Region, mm }
 
-const row_spacing = 2 * mm
-const min_rows = 5
-
 // How many of the best first guesses are improved.
 const climbers = 3
 
@@ -46,7 +43,9 @@ fn misses(edge: Edge, rect: Rect) -> Bool {
 // Looks for the center of the largest rectangle in the region that's `aspect` times as wide as it's
 // high. Returns none if it finds no whole point in the region, as in a hairline.
 pub fn roomiest(region: Region, aspect: F64) -> Point? {
-  guesses = midpoints(region).map(point => (point, clearance(region, point, aspect)))
+  guesses = region.stretches()
+    .map(stretch => stretch.point_at(1, 2))
+    .map(point => (point, clearance(region, point, aspect)))
   guesses
     .sorted_by(guess => -guess.1)
     .first_items(climbers)
@@ -54,27 +53,9 @@ pub fn roomiest(region: Region, aspect: F64) -> Point? {
     .max_by(point => clearance(region, point, aspect))
 }
 
-// Returns the middle of each stretch where one of some evenly spaced rows runs through the region.
-fn midpoints(region: Region) -> List<Point> {
-  bounds = geometry.bounds(region.edges)
-  rows = max(min_rows, bounds.height() / row_spacing)
-  var found = List<Point>()
-  for row in 0..rows {
-    y = bounds.top + bounds.height() * (2 * row + 1) / (2 * rows)
-    crossings = region.edges
-      .filter(edge => (edge.start.y <= y) != (edge.end.y <= y))
-      .map(edge => edge.point_at((y - edge.start.y).abs(), edge.dy().abs()).x)
-    for pair in crossings.sorted().chunks(2) {
-      if pair[1] - pair[0] >= 2 { found.push(Point { x: (pair[0] + pair[1]) / 2, y }) }
-    }
-  }
-
-  found
-}
-
 // Moves the point for as long as that gives it more room, in ever smaller steps.
 fn climb(region: Region, start: Point, aspect: F64) -> Point {
-  var best = start, room = clearance(region, start, aspect), step = 2 * row_spacing
+  var best = start, room = clearance(region, start, aspect), step = 4 * mm
   while step >= mm / 10 {
     before = best
     for (dx, dy) in [(1, 0), (-1, 0), (0, 1), (0, -1), (1, 1), (1, -1), (-1, 1), (-1, -1)] {

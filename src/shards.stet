@@ -1,0 +1,87 @@
+// Shards, which are regions of one color, and how the small ones join their neighbors.
+import ./crayons { Crayon }
+import ./geometry { Edge, Region }
+import ./picture { FramedPicture }
+import ./planar
+
+pub data Shard { crayon: Crayon, region: Region }
+
+// Returns the frame's sides, and the lines along which the picture changes from one crayon to
+// another.
+pub fn borders(picture: FramedPicture) -> List<Edge> {
+  var borders = List<Edge>()
+  for _, same_color in colored(planar.regions(picture.lines()), picture)
+      .group_by(shard => shard.crayon) {
+    borders.append(Region.enclosed_by(same_color.flat_map(shard => shard.region.edges)).edges)
+  }
+
+  borders
+}
+
+// No region may reach across one of the picture's borders.
+pub fn colored(regions: [Region], picture: FramedPicture) -> List<Shard> {
+  regions.map(region => Shard { crayon: crayon_of(region, picture), region })
+}
+
+// Rounding moves edges by a hair, so a single point near one could give the wrong color. Many
+// points vote instead.
+fn crayon_of(region: Region, picture: FramedPicture) -> Crayon {
+  var votes = Map<Crayon, Int>()
+  for stretch in region.stretches() {
+    votes.get_or_insert(picture.crayon_at(stretch.point_at(1, 2)), 0) += stretch.dx()
+  }
+
+  // A region with no stretches is thinner than the line around it, so any nearby color will do.
+  votes.entry_list().max_by(entry => entry.value)?.key else picture.crayon_at(region.edges[0].start)
+}
+
+// Joins each shard that's too small to neighbors of its color, until it's large enough or has none
+// left.
+pub fn join_small(shards: [Shard], is_too_small: fn(Region) -> Bool) -> List<Shard> {
+  var mosaic = Mosaic(shards.sorted_by(shard => shard.region.area()))
+  for id in 0..shards.size {
+    while mosaic.best_neighbor(id) is some(neighbor) and is_too_small(mosaic.shard(id).region) {
+      mosaic.join(id, neighbor)
+    }
+  }
+
+  mosaic.shards.values()
+}
+
+// Shards by their ids, and the shard that each edge belongs to.
+type Mosaic { shards: Map<Int, Shard> = Map(), owners: Map<Edge, Int> = Map() }
+
+fn Mosaic.new(shards: [Shard]) -> Mosaic {
+  var mosaic = Mosaic {}
+  for id, shard in shards { mosaic.put(id, shard) }
+  mosaic
+}
+
+fn Mosaic.put(edit self, id: Int, take shard: Shard) {
+  for edge in shard.region.edges { @owners[edge] = id }
+  @shards[id] = shard
+}
+
+fn Mosaic.shard(self, id: Int) -> read Shard {
+  @shards.get(id) else panic("an edge's owner hasn't been joined to another shard")
+}
+
+// Prefers a long common border and a small neighbor, which keep shards compact and alike in size.
+// A shard that's already been joined to another has no neighbors.
+fn Mosaic.best_neighbor(self, id: Int) -> Int? {
+  shard = try @shards.get(id)
+  var shared = Map<Int, F64>()
+  for edge in shard.region.edges {
+    if @owners.get(edge.reversed()) is some(other) and @shard(other).crayon == shard.crayon {
+      shared.get_or_insert(other, 0.0) += edge.length()
+    }
+  }
+
+  shared.entry_list().max_by(entry => entry.value / @shard(entry.key).region.area().sqrt())?.key
+}
+
+fn Mosaic.join(edit self, id: Int, neighbor: Int) {
+  gone = @shards.swap_remove(neighbor) else panic("the neighbor was just found")
+  region = Region.enclosed_by(@shard(id).region.edges + gone.region.edges)
+  @put(id, Shard { crayon: gone.crayon, region })
+}
