@@ -6,7 +6,10 @@ pub const mm = 100
 const row_spacing = 2 * mm
 const min_rows = 5
 
-pub data Point { x: Int, y: Int }
+// Ten meters each way, which is far beyond any page.
+type Coordinate = Int where -1_000_000 <= it <= 1_000_000
+
+pub data Point { x: Coordinate, y: Coordinate }
 
 pub Point is Ordered
 

@@ -4,7 +4,8 @@ import ./problems { Operands, Problem }
 import ./room
 
 // From about 12 points down to about 9, which a young child can still read.
-const font_sizes = [440, 400, 360, 320]
+type FontSize = Int where 320 <= it <= 440
+const font_sizes: [FontSize; 4] = [440, 400, 360, 320]
 
 // These lengths are in hundredths of the font's size. Text is squeezed or spread to these widths,
 // whatever font the printer has.
@@ -37,7 +38,7 @@ fn Layout.width(self, left: Int, right: Int) -> Int {
 }
 
 // How a problem is set in its shard.
-pub data Setting { center: Point, layout: Layout, font_size: Int } where font_size > 0
+pub data Setting { center: Point, layout: Layout, font_size: FontSize }
 
 // The space that a problem with these numbers takes, with its margin.
 pub fn Setting.box(self, left: Int, right: Int) -> Rect {

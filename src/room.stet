@@ -17,10 +17,29 @@ pub spec fn never_touches(edge: Edge, rect: Rect) -> Bool {
   }
 }
 
+// Whether the edge runs upward, and passes to the left of the point.
+pub spec fn rises_left_of(start: Point, end: Point, x: Int, y: Int) -> Bool {
+  end.y <= y < start.y and (x - start.x) * (start.y - end.y) > (end.x - start.x) * (start.y - y)
+}
+
+// A ray from the point to the left crosses more rising edges than falling ones, or fewer.
+pub spec fn encloses(region: Region, x: Int, y: Int) -> Bool {
+  region.edges.sum(edge => {
+    if rises_left_of(edge.start, edge.end, x, y) {
+      1
+    } else if rises_left_of(edge.end, edge.start, x, y) {
+      -1
+    } else {
+      0
+    }
+  }) != 0
+}
+
 // The rectangle's center is in the region, and no point of the region's outline is in the
 // rectangle.
 pub spec fn is_inside(rect: Rect, region: Region) -> Bool {
-  region.has(rect.center()) and every edge in region.edges { never_touches(edge, rect) }
+  encloses(region, (rect.left + rect.right) / 2, (rect.top + rect.bottom) / 2)
+    and every edge in region.edges { never_touches(edge, rect) }
 }
 
 pub fn fits(rect: Rect, region: Region) -> Bool {

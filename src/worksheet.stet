@@ -1,0 +1,75 @@
+// Makes a worksheet from a picture: its shards, their problems, and the legend that links them.
+import random
+import ./crayons { Crayon }
+import ./labels { Label }
+import ./legend { Legend }
+import ./page { Page, Paper }
+import ./picture { Picture }
+import ./planar
+import ./problems { Kinds }
+import ./room
+import ./shards { Shard }
+
+pub data Request { kinds: Kinds, paper: Paper = :letter, seed: Int = 1 }
+
+// A cell with no label comes already filled.
+pub data Cell { shard: Shard, label: Label? }
+
+pub data Worksheet { page: Page, legend: Legend, cells: List<Cell> }
+
+// No shard has room for a problem.
+pub data NoRoom {}
+
+pub spec fn is_sound(cell: Cell, legend: Legend, kinds: Kinds) -> Bool {
+  label = cell.label else return true
+  legend.selects(label.problem.answer, cell.shard.crayon)
+    and room.is_inside(label.box(), cell.shard.region)
+    and any kind in kinds { kind.allows(label.problem) }
+}
+
+pub fn make(picture: Picture, request: Request) -> Worksheet {
+  claim if succeeds {
+    every cell in result.cells { is_sound(cell, result.legend, request.kinds) }
+  }
+
+  var rng = random.new(request.seed)
+  crayon_count = Set.of(picture.shapes.map(shape => shape.crayon) + [Crayon.white]).size
+  layout = page.lay_out(request.paper, picture.aspect, crayon_count)
+  framed = picture.framed(layout.frame)
+  pieces = shards.colored(planar.regions(shards.borders(framed)), framed)
+  label_shards(layout, pieces, request.kinds, edit rng)
+}
+
+fn label_shards(layout: Page, pieces: [Shard], kinds: Kinds, edit rng: random.Rng) -> Worksheet {
+  claim if succeeds {
+    every cell in result.cells { is_sound(cell, result.legend, kinds) }
+  }
+
+  largest = problems.largest_operands(kinds)
+  var cells = List<Cell>(), roomy = List<(Shard, labels.Setting)>()
+  for shard in pieces {
+    invariant every cell in cells { cell.label is none }
+    invariant every each in roomy {
+      room.is_inside(each.1.box(largest.left, largest.right), each.0.region)
+    }
+
+    if labels.find_setting(shard.region, largest) is some(setting) {
+      roomy.push((shard, setting))
+    } else {
+      cells.push(Cell { shard, label: none })
+    }
+  }
+
+  if roomy.is_empty() { fail NoRoom {} }
+
+  dealt = legend.deal(roomy.map(each => each.0.crayon), kinds, edit rng)
+  for i, (shard, setting) in roomy {
+    invariant every cell in cells { is_sound(cell, dealt.legend, kinds) }
+
+    label = Label { problem: dealt.problems[i], setting }
+    proof labels.shorter_fits(label, largest, shard.region)
+    cells.push(Cell { shard, label })
+  }
+
+  Worksheet { page: layout, legend: dealt.legend, cells }
+}
