@@ -77,6 +77,9 @@ pub fn find_setting(region: Region, largest: Operands) -> Setting? {
 
 pub data Label { problem: Problem, setting: Setting }
 
+// In hundredths of the font's size, with no margin.
+pub fn Label.width(self) -> Int { @setting.layout.width(@problem.left, @problem.right) }
+
 pub fn Label.box(self) -> Rect { @setting.box(@problem.left, @problem.right) }
 
 // A problem with smaller numbers fits wherever one with the largest does.

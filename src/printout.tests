@@ -1,0 +1,133 @@
+// Reads a printed sheet and its key as a child and a teacher would. It uses none of the program's
+// own geometry or arithmetic, so that it can't share their mistakes.
+import html
+
+pub type Spot = (F64, F64)
+
+pub data Piece { rings: List<List<Spot>>, fill: Text, words: List<Text> = [], ink: List<Spot> = [] }
+
+pub data Printout { frame: List<F64> = [], shards: List<Piece> = [], crayons: List<Piece> = [] }
+
+fn number(text: Str?) -> F64 { text?.to_float() else panic("a number is missing") }
+
+fn rings_of(path: Str) -> List<List<Spot>> {
+  path.split('Z').filter(ring => not ring.is_empty()).map(ring => {
+    ring.trim_prefix("M").split(' ').map(pair => (number(pair.cut(',').0), number(pair.cut(',').1)))
+  })
+}
+
+pub fn read_printout(svg: Str) -> Printout {
+  var printout = Printout {}, group = "", depth = 0, piece = Piece { rings: [], fill: "" }
+  for token in html.tokens(svg) {
+    match token {
+      :start(tag) => match tag.name {
+        "g" => {
+          if depth == 0 { group = tag.get("class") else "" }
+          depth += 1
+        }
+        "rect" => if tag.get("x") is not none {
+          printout.frame = ["x", "y", "width", "height"].map(name => number(tag.get(name)))
+        }
+        "path" => piece = Piece {
+          rings: if group == "shard" { rings_of(tag.get("d") else "") } else { [] },
+          fill: tag.get("fill") else "",
+        }
+        "text" => if tag.get("textlength") is some(length) {
+          (x, y, size) = (number(tag.get("x")), number(tag.get("y")), number(tag.get("font-size")))
+          piece.ink.extend([(x, y - 0.8 * size), (x + number(length), y + 0.1 * size)])
+        }
+        "line" => piece.ink.push((number(tag.get("x2")), number(tag.get("y2")) + 10.0))
+        else => {}
+      }
+      :text(words) => if depth > 0 { piece.words.push(words) }
+      :end("g") => {
+        depth -= 1
+        if depth > 0 { continue }
+        if group == "shard" { printout.shards.push(piece) } else { printout.crayons.push(piece) }
+      }
+      else => {}
+    }
+  }
+
+  printout
+}
+
+pub fn sides(rings: [List<Spot>]) -> List<(Spot, Spot)> {
+  rings.flat_map(ring => List.filled_by(ring.size, i => (ring[i], ring[(i + 1) % ring.size])))
+}
+
+// By the even-odd rule.
+pub fn surround(rings: [List<Spot>], spot: Spot) -> Bool {
+  sides(rings).count(((a, b)) => {
+    (a.1 > spot.1) != (b.1 > spot.1) and spot.0 < a.0 + (spot.1 - a.1) / (b.1 - a.1) * (b.0 - a.0)
+  }) % 2 == 1
+}
+
+pub fn Piece.area(self) -> F64 { sides(@rings).sum(((a, b)) => a.0 * b.1 - b.0 * a.1) / 2.0 }
+
+// The top left and bottom right of all that's written in the shard.
+pub fn Piece.ink_box(self) -> (Spot, Spot) {
+  var (left, top) = @ink[0], (right, bottom) = @ink[0]
+  for (x, y) in @ink {
+    (left, top, right, bottom) = (min(left, x), min(top, y), max(right, x), max(bottom, y))
+  }
+
+  ((left, top), (right, bottom))
+}
+
+fn Piece.holds_its_ink(self) -> Bool {
+  (low, high) = @ink_box()
+  corners = [low, high, (low.0, high.1), (high.0, low.1)]
+  corners.all(corner => surround(@rings, corner)) and sides(@rings).all(((a, b)) => {
+    // This is the part of the side that's in the box, which has to be empty.
+    var first = 0.0, last = 1.0
+    for (start, step, least, most) in [
+      (a.0, b.0 - a.0, low.0, high.0),
+      (a.1, b.1 - a.1, low.1, high.1),
+    ] {
+      if step == 0.0 and not least <= start <= most { return true }
+      if step == 0.0 { continue }
+      first = max(first, min((least - start) / step, (most - start) / step))
+      last = min(last, max((least - start) / step, (most - start) / step))
+    }
+
+    first > last
+  })
+}
+
+fn Piece.solve(self) -> F64 {
+  words = @words.join(" ")
+  [left, sign, right] = words.split(' ').list() else panic("\"{words}\" isn't a problem")
+  match sign {
+    "+" => number(left) + number(right)
+    "−" => number(left) - number(right)
+    "×" => number(left) * number(right)
+    "÷" => number(left) / number(right)
+    else => panic("\"{sign}\" isn't a sign")
+  }
+}
+
+fn Printout.colors_for(self, answer: F64) -> List<Text> {
+  @crayons
+    .filter(crayon => {
+      (low, high) = crayon.words[0].cut_text(" to ")
+      number(low) <= answer <= number(high else low)
+    })
+    .map(crayon => crayon.fill)
+}
+
+// Works the whole sheet, and compares the result with the key.
+pub fn expect_solvable(sheet: Printout, key: Printout) {
+  expect sheet.shards.map(shard => shard.rings) == key.shards.map(shard => shard.rings)
+  expect sheet.crayons == key.crayons
+  expect sheet.shards.sum(shard => shard.area()) == sheet.frame[2] * sheet.frame[3]
+  for i, shard in sheet.shards {
+    solved = key.shards[i]
+    expect shard.fill == if shard.words.is_empty() { solved.fill } else { "none" }
+    if shard.words.is_empty() { continue }
+
+    expect solved.words == ["{shard.solve()}"]
+    expect sheet.colors_for(shard.solve()) == [solved.fill]
+    expect shard.holds_its_ink() and solved.holds_its_ink()
+  }
+}
