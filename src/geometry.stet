@@ -22,6 +22,10 @@ pub data Rect { left: Int, top: Int, right: Int, bottom: Int }
 // its holes counterclockwise, so it always lies to the right of its edges.
 pub data Region { edges: List<Edge> }
 
+pub fn whole(length: F64) -> Int {
+  length.round().to_int() else panic("a length on a page is finite")
+}
+
 pub fn Edge.dx(self) -> Int { @end.x - @start.x }
 pub fn Edge.dy(self) -> Int { @end.y - @start.y }
 pub fn Edge.length(self) -> F64 { F64(@dx() * @dx() + @dy() * @dy()).sqrt() }
@@ -42,13 +46,13 @@ pub fn Edge.bounds(self) -> Rect {
   }
 }
 
-// Returns the point that's `part / whole` of the way along the edge, with halves rounded up.
-pub fn Edge.point_at(self, part: Int, whole: Int) -> Point {
-  require whole > 0
+// Returns the point that's `part / parts` of the way along the edge, with halves rounded up.
+pub fn Edge.point_at(self, part: Int, parts: Int) -> Point {
+  require parts > 0
 
   Point {
-    x: @start.x + (2 * @dx() * part + whole).floor_div(2 * whole),
-    y: @start.y + (2 * @dy() * part + whole).floor_div(2 * whole),
+    x: @start.x + (2 * @dx() * part + parts).floor_div(2 * parts),
+    y: @start.y + (2 * @dy() * part + parts).floor_div(2 * parts),
   }
 }
 

@@ -37,6 +37,18 @@ fn Layout.width(self, left: Int, right: Int) -> Int {
   }
 }
 
+// In shards much smaller than this, few labels would fit.
+pub fn least_usual_area(largest: Operands) -> F64 {
+  smallest = Setting {
+    center: Point { x: 0, y: 0 },
+    layout: :row,
+    font_size: font_sizes[font_sizes.size - 1],
+  }
+
+  box = smallest.box(largest.left, largest.right)
+  F64(4 * box.width() * box.height())
+}
+
 // How a problem is set in its shard.
 pub data Setting { center: Point, layout: Layout, font_size: FontSize }
 

@@ -13,8 +13,9 @@ const program = "color-by-answer"
 
 // Hides a picture in shards, and gives each a problem whose answer selects its crayon.
 data Options {
-  picture: cli.File,                // an SVG file of colored polygons
+  picture: cli.File,  // an SVG file of colored polygons
   problems: Text = "add,subtract",  // add, subtract, multiply or divide, as in add:100,multiply:12
+  shards: worksheet.ShardCount = 80,  // about how many shards to cut
   paper: Paper = :letter,
   seed: Int = 1,     // another number gives another sheet of the same picture
   sheet: cli.File?,  // where to save the sheet, in place of sheet.svg
@@ -22,7 +23,10 @@ data Options {
 }
 
 Options is cli.Cli {
-  picture as "PICTURE", problems as "-p --problems KINDS", paper as "--paper"
+  picture as "PICTURE",
+  problems as "-p --problems KINDS",
+  shards as "-n --shards",
+  paper as "--paper"
 }
 
 table Failure      | exit_code: u8 {
@@ -45,7 +49,12 @@ fn make_worksheet(options: Options) -> Worksheet {
     fail stop(:unusable_picture, "{options.picture.text()}:{e.line}: {e.reason}")
   }
 
-  worksheet.make(picture, Request { kinds, paper: options.paper, seed: options.seed }) catch e {
+  worksheet.make(picture, Request {
+    kinds,
+    shard_count: options.shards,
+    paper: options.paper,
+    seed: options.seed,
+  }) catch e {
     fail stop(:unusable_picture, match e {
       NoRoom(_) => "no part of the picture has room for a problem"
       TooFewAnswers(few) => "the picture needs {few.crayon_count} crayons, but these problems have only {few.answer_count.with_noun("answer", "answers")}, so raise a limit in --problems"

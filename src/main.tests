@@ -16,7 +16,7 @@ fn refused(exit_code: Int, message: Str) -> CommandResult {
 
 test "it saves a sheet and its key" with scenarios {
   with_tool(() => {
-    expect run_command("flag.svg") == CommandResult {
+    expect run_command("flag.svg -n 3") == CommandResult {
       stdout: "Saved sheet.svg and key.svg.\n3 problems, and 0 shards already filled. Crayons: blue, red, white.\n",
     }
 
@@ -29,7 +29,7 @@ test "the options choose the problems, the paper and the files, and a seed repea
   with_tool(() => {
     for (name, seed) in [("a", 5), ("b", 5), ("c", 6)] {
       expect run_command(
-        "flag.svg -p divide --paper a4 --seed {seed} --sheet {name} --key {name}-key"
+        "flag.svg -n 9 -p divide --paper a4 --seed {seed} --sheet {name} --key {name}-key"
       ).exit_code == 0
     }
 
@@ -56,6 +56,7 @@ test "what can't be done is explained, and nothing is saved" with scenarios {
       == refused(2, "--problems: \"roots\" isn't add, subtract, multiply or divide")
     expect run_command("flag.svg -p divide:0")
       == refused(2, "--problems: the limit for divide is a number from 2 to 100")
+    expect run_command("flag.svg --shards 0").exit_code == 2
     expect run_command("flag.svg --sheet nowhere/sheet.svg").exit_code == 3
     expect read_file("sheet.svg") is none and read_file("key.svg") is none
   })

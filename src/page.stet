@@ -1,5 +1,5 @@
 // Lays out the page: a heading, the picture's frame, and the legend below it.
-import ./geometry { Rect, mm }
+import ./geometry { Rect, mm, whole }
 
 pub const margin = 12 * mm
 const heading_height = 19 * mm
@@ -34,10 +34,6 @@ fn fit(width: Int, height: Int, aspect: F64, crayon_count: Int) -> Page {
     height,
     frame: Rect { left, top, right: left + frame_width, bottom: top + frame_height },
   }
-}
-
-fn whole(length: F64) -> Int {
-  length.round().to_int() else panic("it's no longer than the paper")
 }
 
 fn legend_columns(page_width: Int) -> Int { (page_width - 2 * margin) / entry_width }

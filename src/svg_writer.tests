@@ -15,7 +15,11 @@ fn stripes(kinds: Str, seed: Int) -> Worksheet {
   picture = svg_reader.read_picture(
     "<svg viewBox='0 0 120 120'>{body}<rect x='94' y='9' width='2' height='2'/></svg>"
   )
-  worksheet.make(picture, worksheet.Request { kinds: problems.parse_kinds(kinds), seed })
+  worksheet.make(picture, worksheet.Request {
+    kinds: problems.parse_kinds(kinds),
+    shard_count: 12,
+    seed,
+  })
 }
 
 test "working the printed sheet gives the printed key" (seed: Int) {

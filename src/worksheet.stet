@@ -5,12 +5,19 @@ import ./labels { Label }
 import ./legend { Legend }
 import ./page { Page, Paper }
 import ./picture { Picture }
-import ./planar
 import ./problems { Kinds }
 import ./room
 import ./shards { Shard }
+import ./shatter
 
-pub data Request { kinds: Kinds, paper: Paper = :letter, seed: Int = 1 }
+pub type ShardCount = Int where it >= 1
+
+pub data Request {
+  kinds: Kinds,
+  shard_count: ShardCount = 80,
+  paper: Paper = :letter,
+  seed: Int = 1,
+}
 
 // A cell with no label comes already filled.
 pub data Cell { shard: Shard, label: Label? }
@@ -36,7 +43,15 @@ pub fn make(picture: Picture, request: Request) -> Worksheet {
   crayon_count = Set.of(picture.shapes.map(shape => shape.crayon) + [Crayon.white]).size
   layout = page.lay_out(request.paper, picture.aspect, crayon_count)
   framed = picture.framed(layout.frame)
-  pieces = shards.colored(planar.regions(shards.borders(framed)), framed)
+  largest = problems.largest_operands(request.kinds)
+  frame_area = F64(layout.frame.width() * layout.frame.height())
+  usual_area = max(frame_area / F64(request.shard_count), labels.least_usual_area(largest))
+  pieces = shatter.shatter(
+    framed,
+    usual_area,
+    region => labels.find_setting(region, largest) is not none,
+    edit rng,
+  )
   label_shards(layout, pieces, request.kinds, edit rng)
 }
 
