@@ -73,15 +73,18 @@ pub fn find_setting(region: Region, largest: Operands) -> Setting? {
   var best: Setting? = none
   for layout in Layout.all {
     width = layout.width(largest.left, largest.right)
-    center =
-      room.roomiest(region, F64(width + 2 * margin) / F64(layout.height + 2 * margin)) else continue
-    for font_size in font_sizes {
-      if best is some(found) and found.font_size >= font_size { break }
-      setting = Setting { center, layout, font_size }
-      if room.fits(setting.box(largest.left, largest.right), region) { best = setting }
-    }
 
-    if best?.font_size == font_sizes[0] { break }
+    // A label looks best with even space around it, so only a tight one is fitted to its own shape.
+    for aspect in [1.3, F64(width + 2 * margin) / F64(layout.height + 2 * margin)] {
+      center = room.roomiest(region, aspect) else continue
+      for font_size in font_sizes {
+        if best is some(found) and found.font_size >= font_size { break }
+        setting = Setting { center, layout, font_size }
+        if room.fits(setting.box(largest.left, largest.right), region) { best = setting }
+      }
+
+      if best?.font_size == font_sizes[0] { return best }
+    }
   }
 
   best

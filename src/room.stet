@@ -1,8 +1,13 @@
 // Finds room inside a region. A search proposes a point, and an exact test decides what fits there.
 import ./geometry { Edge, Point, Rect, Region, mm }
 
+const guess_spacing = 10 * mm
+
 // How many of the best first guesses are improved.
 const climbers = 3
+
+// This is just enough to break the ties between parallel sides.
+const pull_to_middle = 0.0005
 
 // Whether the point that's `part / whole` of the way along the edge is in the rectangle.
 pub spec fn is_in_at(edge: Edge, rect: Rect, part: Int, whole: Int) -> Bool {
@@ -62,31 +67,36 @@ fn misses(edge: Edge, rect: Rect) -> Bool {
 // Looks for the center of the largest rectangle in the region that's `aspect` times as wide as it's
 // high. Returns none if it finds no whole point in the region, as in a hairline.
 pub fn roomiest(region: Region, aspect: F64) -> Point? {
-  guesses = region.stretches()
-    .map(stretch => stretch.point_at(1, 2))
-    .map(point => (point, clearance(region, point, aspect)))
-  guesses
-    .sorted_by(guess => -guess.1)
-    .first_items(climbers)
-    .map(guess => climb(region, guess.0, aspect))
-    .max_by(point => clearance(region, point, aspect))
+  search = Search { region, aspect, middle: geometry.bounds(region.edges).center() }
+  guesses = region.stretches().flat_map(stretch => {
+    count = stretch.dx().ceil_div(guess_spacing)
+    List.filled_by(count, i => search.rate(stretch.point_at(2 * i + 1, 2 * count)))
+  })
+
+  best_guesses =
+    guesses.sorted_by(guess => -guess.score).first_items(climbers).map(guess => search.climb(guess))
+  best_guesses.max_by(guess => guess.score)?.point
 }
 
-// Moves the point for as long as that gives it more room, in ever smaller steps.
-fn climb(region: Region, start: Point, aspect: F64) -> Point {
-  var best = start, room = clearance(region, start, aspect), step = 4 * mm
+type Search { region: read Region, aspect: F64, middle: Point }
+type Guess { point: Point, score: F64 }
+
+fn Search.rate(self, point: Point) -> Guess {
+  offset = Edge { start: @middle, end: point }.length()
+  Guess { point, score: clearance(@region, point, @aspect) - pull_to_middle * offset }
+}
+
+// Moves the guess for as long as that improves it, in ever smaller steps.
+fn Search.climb(self, start: Guess) -> Guess {
+  var best = start, step = 4 * mm
   while step >= mm / 10 {
-    before = best
+    before = best.point
     for (dx, dy) in [(1, 0), (-1, 0), (0, 1), (0, -1), (1, 1), (1, -1), (-1, 1), (-1, -1)] {
-      point = Point { x: best.x + dx * step, y: best.y + dy * step }
-      room_there = clearance(region, point, aspect)
-      if room_there > room and region.has(point) {
-        best = point
-        room = room_there
-      }
+      guess = @rate(Point { x: best.point.x + dx * step, y: best.point.y + dy * step })
+      if guess.score > best.score and @region.has(guess.point) { best = guess }
     }
 
-    if best == before { step /= 2 }
+    if best.point == before { step /= 2 }
   }
 
   best

@@ -42,3 +42,8 @@ test "the roomiest point avoids a hole, and suits the label's shape" {
 test "a hairline has no room" {
   expect roomiest(Region { edges: rectangle(0, 0, 1, 900) }, 1.0) is none
 }
+
+test "between parallel sides, the roomiest point is near the middle" {
+  expect roomiest(Region { edges: rectangle(0, 0, 1000, 3000) }, 3.0) is some(point)
+    and (point.y - 1500).abs() <= 20
+}

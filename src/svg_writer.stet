@@ -125,7 +125,7 @@ fn draw_band(band: Band, place: Rect) -> Html {
   name = if band.crayon == :white { "leave white" } else { band.crayon.title }
   (x, y) = (place.left + 2 * mm, place.top)
   """
-    <g class="crayon"><path d="M{x},{y + 900}v-600h400v600zm60,-600l100,-270h80l100,270zm-60,130h400m-400,340h400" fill="{hex(band.crayon)}" stroke="#000" stroke-width="20"/><text x="{x + 600}" y="{y + 420}" font-size="400" font-weight="bold">{range}</text><text x="{x + 600}" y="{y + 860}" font-size="380">{name}</text></g>
+    <g class="crayon"><path d="M{x + 120},{y + 930}v-680l100,-250h60l100,250v680zm0,-680h260m-260,100h260m-260,470h260" fill="{hex(band.crayon)}" stroke="#000" stroke-width="20"/><text x="{x + 600}" y="{y + 420}" font-size="400" font-weight="bold">{range}</text><text x="{x + 600}" y="{y + 860}" font-size="380">{name}</text></g>
 
     """
 }
