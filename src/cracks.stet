@@ -7,6 +7,9 @@ import ./geometry { Edge, Point, mm, whole }
 // Finer detail than this is smoothed over.
 const min_stride = 2.5 * F64(mm)
 
+// A sharper turn isn't copied in full, since it would leave a needle between two shards.
+const max_turn = 0.6 * pi
+
 // Just under a right angle. Every stride then gains ground, so a crack ends and never crosses
 // itself.
 const max_veer = 0.497 * pi
@@ -37,13 +40,15 @@ pub fn Gait.of(outlines: [List<Edge>]) -> Gait {
   var strides = List<Stride>()
   for outline in outlines {
     steps = smoothed(outline)
-    for i in 1..steps.size {
-      heading = heading_of(steps[i - 1])
-      strides.push(Stride {
-        heading,
-        length: steps[i - 1].length(),
-        turn: turn_between(heading, heading_of(steps[i])),
-      })
+    for i, step in steps {
+      heading = heading_of(step)
+      turn = if steps.get(i + 1) is some(next) {
+        turn_between(heading, heading_of(next))
+      } else {
+        0.0
+      }
+
+      strides.push(Stride { heading, length: step.length(), turn: turn.clamp(-max_turn, max_turn) })
     }
   }
 
@@ -63,9 +68,11 @@ fn smoothed(outline: [Edge]) -> List<Edge> {
   steps
 }
 
-// Returns the heading of some part of an outline, in either direction.
+// Returns the heading of some part of an outline, in either direction. Some are across it instead,
+// or a picture of stripes could only be cut into thinner stripes.
 pub fn Gait.heading(self, edit rng: random.Rng) -> F64 {
-  @strides[rng.below(@strides.size)].heading + pi * F64(rng.below(2))
+  across = if rng.chance(0.3) { pi / 2.0 } else { 0.0 }
+  @strides[rng.below(@strides.size)].heading + across + pi * F64(rng.below(2))
 }
 
 // A point on the edge of a ring at `index`, and a heading into the ring.

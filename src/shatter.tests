@@ -28,3 +28,13 @@ test "cracks copy the outline's headings, so a square hides among right angles" 
     edges.filter(edge => min(edge.dx().abs(), edge.dy().abs()) * 10 > geometry.whole(edge.length()))
   expect slanted.sum(edge => edge.length()) < 0.02 * edges.sum(edge => edge.length())
 }
+
+test "outlines that all run one way still give plump shards" {
+  sliver = "<svg viewBox='0 0 9 536'><rect y='3' width='2' height='3'/></svg>"
+  stripe = "<svg viewBox='0 0 9 9'><rect y='3' width='9' height='3'/></svg>"
+  found = shatter_into(40, each(sliver, stripe), each(0..3))
+  plump = found.count(
+    shard => shard.region.edges.sum(edge => edge.length()).powi(2) < 30.0 * shard.region.area()
+  )
+  expect plump >= 32
+}
