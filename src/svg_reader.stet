@@ -1,6 +1,7 @@
 // Reads a picture from an SVG file. What would change the picture and can't be read is refused.
 import colors
 import html { Tag }
+import math { tau }
 import scan
 import vectors { vec2 }
 import ./crayons { Crayon }
@@ -10,6 +11,9 @@ import ./svg_syntax { Transform, Unreadable }
 // A corner may be this many times the picture's size away from it. Any farther, and cropping its
 // polygon would lose too much precision.
 const max_distance = 1e6
+
+// A smooth curve would stand out among the shards.
+const ellipse_sides = 12
 
 pub data BadPicture { line: Int, reason: Text }
 
@@ -47,7 +51,7 @@ fn Reader.start(edit self, tag: Tag) {
 
   inherited = if @open.last() is some(parent) { parent.style } else { @start_picture(tag) }
   var style = inherited
-  if never_drawn(tag.name) or property(tag, "display") == "none" { style.is_drawn = false }
+  if never_drawn(tag.name) or is_hidden(tag) { style.is_drawn = false }
   if style.is_drawn {
     style = restyle(style, tag)
     if tag.name != "g" and not @open.is_empty() { @add_shape(tag, style) }
@@ -111,14 +115,24 @@ fn never_drawn(name: Str) -> Bool {
   name is "title" | "desc" | "metadata" | "defs" | "line" or name.contains(":")
 }
 
+fn is_hidden(tag: Tag) -> Bool {
+  property(tag, "display") == "none"
+    or property(tag, "visibility") == "hidden"
+    or ["opacity", "fill-opacity"].any(name => property(tag, name)?.to_float() == 0.0)
+}
+
 fn restyle(inherited: Style, tag: Tag) -> Style {
-  for effect in ["clip-path", "mask", "transform"] {
+  for effect in ["clip-path", "mask"] {
     if (property(tag, effect) else "none") != "none" {
       fail Unreadable { reason: "{effect} isn't supported" }
     }
   }
 
   var style = inherited
+  if property(tag, "transform") is some(text) and text != "none" {
+    style.transform = inherited.transform.after(svg_syntax.transform(text))
+  }
+
   if property(tag, "fill") is some(fill) { style.fill = read_fill(fill) }
   if property(tag, "fill-rule") is some(rule) {
     style.fill_rule = FillRule.from_name(rule)
@@ -146,12 +160,15 @@ fn property(tag: Tag, name: Str) -> Str? {
 }
 
 // The elements that can be read as polygons.
-type Figure = polygon | polyline | rect
+type Figure = polygon | polyline | path | rect | circle | ellipse
 
 fn Figure.polygons(self, tag: Tag) -> List<List<Spot>> {
   match self {
     :polygon | :polyline => [svg_syntax.points(tag.get("points") else "")]
+    :path => svg_syntax.path(tag.get("d") else "")
     :rect => [rectangle(tag)]
+    :circle => [ellipse(tag, size(tag, "r"), size(tag, "r"))]
+    :ellipse => [ellipse(tag, size(tag, "rx"), size(tag, "ry"))]
   }
 }
 
@@ -159,6 +176,14 @@ fn rectangle(tag: Tag) -> List<Spot> {
   (left, top) = (length(tag, "x"), length(tag, "y"))
   (right, bottom) = (left + size(tag, "width"), top + size(tag, "height"))
   [vec2(left, top), vec2(right, top), vec2(right, bottom), vec2(left, bottom)]
+}
+
+fn ellipse(tag: Tag, half_width: F64, half_height: F64) -> List<Spot> {
+  center = vec2(length(tag, "cx"), length(tag, "cy"))
+  List.filled_by(ellipse_sides, i => {
+    angle = tau * F64(i) / F64(ellipse_sides)
+    center + vec2(half_width * angle.cos(), half_height * angle.sin())
+  })
 }
 
 fn size(tag: Tag, name: Str) -> F64 {

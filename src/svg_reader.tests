@@ -50,6 +50,8 @@ test "what SVG wouldn't fill is left out" {
     each(
       "<defs>{square}</defs>",
       "<g display='none'>{square}</g>",
+      "<g style='opacity:0'>{square}</g>",
+      "<g visibility='hidden'>{square}</g>",
       "<g fill='none'>{square}</g>",
       "<g fill='transparent'>{square}</g>",
       "<title>Cat</title><sodipodi:namedview/><line x2='4'/><!-- {square} -->",
@@ -63,18 +65,48 @@ test "the fill rule decides whether a doubled loop is a hole" {
   expect drawn("<polygon {loops} fill-rule='evenodd'/>").contains(" r..r r..r ")
 }
 
+test "circles, ellipses and straight paths are polygons too" {
+  expect drawn("<circle cx='2' cy='2' r='2'/>") == ".bb. bbbb bbbb .bb."
+  expect drawn("<ellipse cx='2' cy='1' rx='3' ry='1'/>") == "bbbb bbbb .... ...."
+  expect drawn("<path d='M0 0H2V1L0 1Zm1 2 2 0v2h-1-1z'/>") == "bb.. .... .bb. .bb."
+  expect drawn("<path d='M0 0 4 0 4 4 0 4M1 1v2h2V1'/>") == "bbbb b..b b..b bbbb"
+}
+
+fn moved(transform: Str) -> Text {
+  drawn("<rect width='2' height='1' transform='{transform}'/>")
+}
+
+test moved {
+  "translate(1,2)"           => ".... .... .bb. ...."
+  "translate(1) scale(.5 3)" => ".b.. .b.. .b.. ...."
+  "scale(2)"                 => "bbbb bbbb .... ...."
+  "rotate(90 2 2)"           => "...b ...b .... ...."
+  "matrix(0 1 1 0 2 1)"      => ".... ..b. ..b. ...."
+  "skewX(63.4)"              => ".bb. .... .... ...."
+  "skewY(63.4)"              => ".... b... .... .b.."
+}
+
+test "a group's transform comes after its shapes' own" {
+  expect drawn("<g transform='scale(2)'><rect width='1' height='1' transform='translate(1)'/></g>")
+    == "..bb ..bb .... ...."
+}
+
 test refusal {
-  "a cat"                            => "1: this isn't an SVG file"
-  "<svg/>"                           => "1: <svg> needs a viewBox, or a width and a height"
-  "<svg viewBox='0 0 4 4'>\n<rect"   => "2: <svg> isn't closed"
-  svg("<g>")                         => "3: </svg> doesn't match its start"
-  svg("<text>Hi</text>")             => "2: <text> isn't supported, so redraw it as polygons"
-  svg("<use fill='none'/>")          => "2: <use> isn't supported, so redraw it as polygons"
-  svg("<defs><style/></defs>")       => "2: style sheets aren't supported, so give each shape its own fill"
-  svg("<g mask='url(#a)'/>")         => "2: mask isn't supported"
-  svg("<rect fill='url(#a)'/>")      => "2: the fill \"url(#a)\" isn't a plain color"
-  svg("<rect width='-1'/>")          => "2: width can't be negative"
-  svg("<rect width='nan'/>")         => "2: \"nan\" isn't a plain number"
-  svg("<polygon points='1 2 3'/>")   => "2: a number is missing"
-  svg("<polygon points='1e300 0'/>") => "2: <polygon> reaches too far outside the picture"
+  svg("<path d='M0 0C1 1 2 2 3 0'/>")  => "2: a path may only have straight lines (M, L, H, V and Z), and not C"
+  svg("<path d='M0 0h1v1z 5'/>")       => "2: a path's command is missing"
+  svg("<g transform='scale(1 2 3)'/>") => "2: \"scale(1 2 3)\" isn't a transform"
+  svg("<g transform='scale(1'/>")      => "2: \"scale(1\" isn't a transform"
+  "a cat"                              => "1: this isn't an SVG file"
+  "<svg/>"                             => "1: <svg> needs a viewBox, or a width and a height"
+  "<svg viewBox='0 0 4 4'>\n<rect"     => "2: <svg> isn't closed"
+  svg("<g>")                           => "3: </svg> doesn't match its start"
+  svg("<text>Hi</text>")               => "2: <text> isn't supported, so redraw it as polygons"
+  svg("<use fill='none'/>")            => "2: <use> isn't supported, so redraw it as polygons"
+  svg("<defs><style/></defs>")         => "2: style sheets aren't supported, so give each shape its own fill"
+  svg("<g mask='url(#a)'/>")           => "2: mask isn't supported"
+  svg("<rect fill='url(#a)'/>")        => "2: the fill \"url(#a)\" isn't a plain color"
+  svg("<rect width='-1'/>")            => "2: width can't be negative"
+  svg("<rect width='nan'/>")           => "2: \"nan\" isn't a plain number"
+  svg("<polygon points='1 2 3'/>")     => "2: a number is missing"
+  svg("<polygon points='1e300 0'/>")   => "2: <polygon> reaches too far outside the picture"
 }

@@ -30,6 +30,87 @@ pub fn Transform.after(self, first: Transform) -> Transform {
   }
 }
 
+// Reads a list such as "translate(5 5) rotate(30)", whose last item is applied first.
+pub fn transform(text: Str) -> Transform {
+  var input = scan.new(text), all = Transform.scale(1.0, 1.0)
+  while has_more(edit input) {
+    start = input.offset()
+    name = input.eat_until('(').trim()
+    _ = input.eat("(")
+    arguments = input.eat_until(')')
+    is_closed = input.eat(")")
+    step = (if is_closed { named_transform(name, numbers(arguments)) } else { none })
+      else fail Unreadable { reason: "\"{input.text_since(start)}\" isn't a transform" }
+    all = all.after(step)
+  }
+
+  all
+}
+
+fn named_transform(name: Str, arguments: [F64]) -> Transform? {
+  match (name, arguments) {
+    ("matrix", [a, b, c, d, e, f]) => matrix(a, b, c, d, e, f)
+    ("translate", [x]) => Transform.shift(x, 0.0)
+    ("translate", [x, y]) => Transform.shift(x, y)
+    ("scale", [both]) => Transform.scale(both, both)
+    ("scale", [x, y]) => Transform.scale(x, y)
+    ("rotate", [degrees]) => rotation(degrees)
+    ("rotate", [degrees, x, y]) =>
+      Transform.shift(x, y).after(rotation(degrees)).after(Transform.shift(-x, -y))
+    ("skewX", [degrees]) => matrix(1.0, 0.0, degrees.to_radians().tan(), 1.0, 0.0, 0.0)
+    ("skewY", [degrees]) => matrix(1.0, degrees.to_radians().tan(), 0.0, 1.0, 0.0, 0.0)
+    else => none
+  }
+}
+
+fn rotation(degrees: F64) -> Transform {
+  (sin, cos) = (degrees.to_radians().sin(), degrees.to_radians().cos())
+  matrix(cos, sin, -sin, cos, 0.0, 0.0)
+}
+
+// Returns the polygons of a path that's made of straight lines.
+pub fn path(text: Str) -> List<List<Spot>> {
+  var input = scan.new(text), polygons = List<List<Spot>>(), corners = List<Spot>()
+  var pen = vec2(0.0, 0.0), repeated: u8? = none
+  while has_more(edit input) {
+    letter = eat_letter(edit input)
+      else repeated
+      else fail Unreadable { reason: "a path's command is missing" }
+    base = if letter is 'a'..='z' { pen } else { vec2(0.0, 0.0) }
+    pen = match letter.lower_ascii() {
+      'm' | 'l' => base + eat_spot(edit input)
+      'h' => vec2(base.x + eat_number(edit input), pen.y)
+      'v' => vec2(pen.x, base.y + eat_number(edit input))
+      'z' => corners.first() else pen
+      else => fail Unreadable {
+        reason: "a path may only have straight lines (M, L, H, V and Z), and not {Char(letter)}",
+      }
+    }
+
+    if letter.lower_ascii() is 'm' | 'z' { polygons.push(replace(edit corners, [])) }
+    corners.push(pen)
+
+    // More numbers repeat the command, except that those after a move draw lines.
+    repeated = match letter {
+      'M' => 'L'
+      'm' => 'l'
+      'Z' | 'z' => none
+      else => letter
+    }
+  }
+
+  polygons.push(corners)
+  polygons.filter(polygon => polygon.size >= 3)
+}
+
+fn eat_letter(edit input: Scanner) -> u8? {
+  letter = try input.peek_byte()
+  if not letter.is_letter() { return none }
+
+  _ = input.next()
+  letter
+}
+
 pub fn number(text: Str) -> F64 {
   if text.to_float() is some(value) and vectors.is_finite(value) { return value }
   fail Unreadable { reason: "\"{text}\" isn't a plain number" }
