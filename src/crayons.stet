@@ -30,13 +30,20 @@ pub fn Crayon.color(self) -> colors.Color {
   colors.rgb(u8.wrap(@wax >> 16), u8.wrap(@wax >> 8), u8.wrap(@wax))
 }
 
-// Returns the crayon for a CSS color, or none if the text isn't a color.
-pub fn for_css(text: Str) -> Crayon? {
+// One of a picture's colors, and the crayon that stands for it.
+pub data Paint { color: colors.Color, crayon: Crayon }
+
+// Returns none if the text isn't a CSS color.
+pub fn Paint.from_css(text: Str) -> Paint? {
+  color = try colors.parse(text)
+
   // A name is taken at its word, since CSS's "brown", for one, is nearer to a red crayon.
   name = text.lower_ascii()
-  Crayon.all.first_where(crayon => crayon.title.replace(" ", "") == name)
-    else nearest(try colors.parse(text))
+  named = Crayon.all.first_where(crayon => crayon.title.replace(" ", "") == name)
+  Paint { color, crayon: named else nearest(color) }
 }
+
+pub const black_paint = Paint { color: colors.rgb(0, 0, 0), crayon: :black }
 
 fn nearest(color: colors.Color) -> Crayon {
   Crayon.all.min_by(crayon => difference(crayon.color(), color)) else panic("the box isn't empty")

@@ -1,3 +1,5 @@
+fn for_css(text: Str) -> Crayon? { Paint.from_css(text)?.crayon }
+
 test for_css {
   "Brown"            => :brown
   "darkgreen"        => :dark_green

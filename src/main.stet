@@ -4,12 +4,11 @@ import io
 import system
 import ./legend { TooFewAnswers }
 import ./page { Paper }
+import ./picture { Picture }
 import ./problems
 import ./svg_reader
 import ./svg_writer
 import ./worksheet { NoRoom, Request, Worksheet }
-
-const program = "color-by-answer"
 
 // Hides a picture in shards, and gives each a problem whose answer selects its crayon.
 data Options {
@@ -39,22 +38,21 @@ data Stop { failure: Failure, message: Text }
 
 fn stop(failure: Failure, take message: Text) -> Stop { Stop { failure, message } }
 
-fn make_worksheet(options: Options) -> Worksheet {
-  kinds = problems.parse_kinds(options.problems) catch e {
-    fail stop(:bad_command, "--problems: {e.message()}")
-  }
-
-  text = io.read_text(options.picture.path()) catch e { fail stop(:bad_command, "{e}") }
+fn load_picture(file: cli.File) -> Picture {
+  text = io.read_text(file.path()) catch e { fail stop(:bad_command, "{e}") }
   picture = svg_reader.read_picture(text) catch e {
-    fail stop(:unusable_picture, "{options.picture.text()}:{e.line}: {e.reason}")
+    fail stop(:unusable_picture, "{file.text()}:{e.line}: {e.reason}")
   }
 
-  worksheet.make(picture, Request {
-    kinds,
-    shard_count: options.shards,
-    paper: options.paper,
-    seed: options.seed,
-  }) catch e {
+  if picture.shapes.is_empty() {
+    fail stop(:unusable_picture, "the picture has no filled shapes")
+  }
+
+  picture
+}
+
+fn make_worksheet(picture: Picture, request: Request) -> Worksheet {
+  worksheet.make(picture, request) catch e {
     fail stop(:unusable_picture, match e {
       NoRoom(_) => "no part of the picture has room for a problem"
       TooFewAnswers(few) => "the picture needs {few.crayon_count} crayons, but these problems have only {few.answer_count.with_noun("answer", "answers")}, so raise a limit in --problems"
@@ -78,7 +76,9 @@ fn save_both(made: Worksheet, seed: Int, picture: Path, sheet: Path, key: Path) 
 
   // Two names for a new file can only be compared once it exists.
   if io.is_same_file(sheet, key) { fail one_file }
-  io.save(key, svg_writer.draw(made, :key, seed))
+  io.save(key, svg_writer.draw(made, :key, seed)) catch e {
+    fail stop(:not_saved, "the sheet was saved, but not its key: {e}")
+  }
 }
 
 fn summary(made: Worksheet) -> Text {
@@ -89,7 +89,13 @@ fn summary(made: Worksheet) -> Text {
 }
 
 fn run(options: Options) {
-  made = make_worksheet(options)
+  kinds = problems.parse_kinds(options.problems) catch e {
+    fail stop(:bad_command, "--problems: {e.message()}")
+  }
+
+  picture = load_picture(options.picture)
+  request = Request { kinds, shard_count: options.shards, paper: options.paper, seed: options.seed }
+  made = make_worksheet(picture, request)
   sheet: Path = options.sheet?.path() else "sheet.svg"
   key: Path = options.key?.path() else "key.svg"
   save_both(made, options.seed, options.picture.path(), sheet, key) catch io.Error(e) {
@@ -100,10 +106,13 @@ fn run(options: Options) {
     "Saved {options.sheet?.text() else "sheet.svg"} and {options.key?.text() else "key.svg"}."
   )
   Console.print(summary(made))
+  for crayon in picture.shared_crayons() {
+    Console.print("More than one of the picture's colors became {crayon.title}.")
+  }
 }
 
 fn main() -> u8 {
-  options = cli.read<Options>(program) catch e { return cli.report(e) }
+  options = cli.read<Options>("color-by-answer") catch e { return cli.report(e) }
   run(options) catch e {
     return io.report(e.failure.exit_code, "color-by-answer: {system.unquoted_line(e.message)}")
   }

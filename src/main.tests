@@ -43,7 +43,9 @@ test "the options choose the problems, the paper and the files, and a seed repea
 test "what can't be done is explained, and nothing is saved" with scenarios {
   with_tool(() => {
     write_file("words.svg", "<svg viewBox='0 0 9 9'>\n<text>Hi</text></svg>")
-    write_file("thread.svg", "<svg viewBox='0 0 900 1'/>")
+    write_file("thread.svg", "<svg viewBox='0 0 900 1'><rect width='9' height='1'/></svg>")
+    write_file("lines.svg", "<svg viewBox='0 0 9 9'><path d='M0 0Q1 5 9 9' fill='none'/></svg>")
+    expect run_command("lines.svg") == refused(1, "the picture has no filled shapes")
     expect run_command("words.svg")
       == refused(1, "words.svg:2: <text> isn't supported, so redraw it as polygons")
     expect run_command("thread.svg") == refused(1, "no part of the picture has room for a problem")
@@ -76,5 +78,22 @@ test "neither the picture nor the sheet is overwritten" with scenarios {
     expect run_command("flag.svg --sheet a --key ./a")
       == refused(2, "--sheet and --key are the same file")
     expect not saved("a").contains("Answer key")
+  })
+}
+
+test "the teacher is told when two colors share a crayon" with scenarios {
+  with_tool(() => {
+    write_file("reds.svg", flag.replace("blue", "#e01010"))
+    expect run_command("reds.svg -n 3").stdout
+      .ends_with("Crayons: red, white.\nMore than one of the picture's colors became red.\n")
+  })
+}
+
+test "the teacher is told when a sheet is left without its key" with scenarios {
+  with_tool(() => {
+    expect run_command("flag.svg -n 3 --key nowhere/key.svg") == refused(
+      3,
+      "the sheet was saved, but not its key: \"nowhere/key.svg\": no such file or folder",
+    )
   })
 }

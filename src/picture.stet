@@ -1,6 +1,6 @@
 // A picture made of colored polygons, and the same picture fitted into a frame on the page.
 import vectors { Vec2 }
-import ./crayons { Crayon }
+import ./crayons { Crayon, Paint }
 import ./geometry { Edge, Point, Rect }
 
 pub type Spot = Vec2<F64>
@@ -8,7 +8,7 @@ pub type Spot = Vec2<F64>
 // How a shape that overlaps itself is filled, as in SVG.
 pub type FillRule = nonzero | evenodd
 
-pub data Shape { crayon: Crayon, fill_rule: FillRule, polygons: List<List<Spot>> }
+pub data Shape { paint: Paint, fill_rule: FillRule, polygons: List<List<Spot>> }
 
 // The visible part runs from (0, 0) to (1, 1), and `aspect` is its width over its height. Later
 // shapes cover earlier ones.
@@ -17,6 +17,15 @@ pub data Picture { aspect: F64, shapes: List<Shape> }
 type Layer { crayon: Crayon, fill_rule: FillRule, edges: List<Edge>, bounds: Rect }
 
 pub type FramedPicture { pub readonly frame: Rect, layers: List<Layer> }
+
+// Returns the crayons that stand for more than one of the picture's colors.
+pub fn Picture.shared_crayons(self) -> List<Crayon> {
+  Crayon.all.filter(crayon => {
+    Set.of(
+      @shapes.filter(shape => shape.paint.crayon == crayon).map(shape => shape.paint.color.rgba)
+    ).size > 1
+  })
+}
 
 // Stretches the picture over the frame, and cuts off whatever lies outside.
 pub fn Picture.framed(self, frame: Rect) -> FramedPicture {
@@ -27,7 +36,7 @@ pub fn Picture.framed(self, frame: Rect) -> FramedPicture {
 
     if edges.is_empty() { return none }
     Layer {
-      crayon: shape.crayon,
+      crayon: shape.paint.crayon,
       fill_rule: shape.fill_rule,
       edges,
       bounds: geometry.bounds(edges),

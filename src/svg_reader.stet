@@ -1,10 +1,9 @@
 // Reads a picture from an SVG file. What would change the picture and can't be read is refused.
-import colors
 import html { Tag }
 import math { tau }
 import scan
 import vectors { vec2 }
-import ./crayons { Crayon }
+import ./crayons { Paint }
 import ./picture { FillRule, Picture, Shape, Spot }
 import ./svg_syntax { Transform, Unreadable }
 
@@ -20,7 +19,7 @@ pub data BadPicture { line: Int, reason: Text }
 // What an element passes down to those inside it.
 type Style {
   transform: Transform,
-  fill: Crayon? = :black,
+  fill: Paint? = crayons.black_paint,
   fill_rule: FillRule = :nonzero,
   is_drawn: Bool = true,
 }
@@ -95,14 +94,14 @@ fn Reader.start_picture(edit self, tag: Tag) -> Style {
 fn Reader.add_shape(edit self, tag: Tag, style: Style) {
   figure = Figure.from_name(tag.name)
     else fail Unreadable { reason: "<{tag.name}> isn't supported, so redraw it as polygons" }
-  crayon = style.fill else return
+  paint = style.fill else return
   polygons = figure.polygons(tag).map(corners => corners.map(spot => style.transform.apply(spot)))
   if not polygons.all(corners => corners.all(is_near)) {
     fail Unreadable { reason: "<{tag.name}> reaches too far outside the picture" }
   }
 
   edit picture = @picture else panic("a shape is inside <svg>")
-  picture.shapes.push(Shape { crayon, fill_rule: style.fill_rule, polygons })
+  picture.shapes.push(Shape { paint, fill_rule: style.fill_rule, polygons })
 }
 
 fn is_near(spot: Spot) -> Bool {
@@ -142,9 +141,12 @@ fn restyle(inherited: Style, tag: Tag) -> Style {
   style
 }
 
-fn read_fill(fill: Str) -> Crayon? {
-  if fill == "none" or colors.parse(fill)?.alpha() == 0 { return none }
-  crayons.for_css(fill) else fail Unreadable { reason: "the fill \"{fill}\" isn't a plain color" }
+fn read_fill(fill: Str) -> Paint? {
+  if fill == "none" { return none }
+
+  paint = Paint.from_css(fill)
+    else fail Unreadable { reason: "the fill \"{fill}\" isn't a plain color" }
+  if paint.color.alpha() == 0 { none } else { paint }
 }
 
 // The style attribute wins over an attribute with the property's name.

@@ -40,7 +40,7 @@ pub fn make(picture: Picture, request: Request) -> Worksheet {
   }
 
   var rng = random.new(request.seed)
-  crayon_count = Set.of(picture.shapes.map(shape => shape.crayon) + [Crayon.white]).size
+  crayon_count = Set.of(picture.shapes.map(shape => shape.paint.crayon) + [Crayon.white]).size
   layout = page.lay_out(request.paper, picture.aspect, crayon_count)
   framed = picture.framed(layout.frame)
   largest = problems.largest_operands(request.kinds)
