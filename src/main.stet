@@ -15,10 +15,10 @@ data Options {
   picture: cli.File,  // an SVG file of colored polygons
   problems: Text = "add,subtract",  // add, subtract, multiply or divide, as in add:100,multiply:12
   shards: worksheet.ShardCount = 80,  // about how many shards to cut
-  paper: Paper = :letter,
-  seed: Int = 1,     // another number gives another sheet of the same picture
+  paper: Paper = :letter,  // the size of the page
+  seed: Int = 1,  // another number gives another sheet of the same picture
   sheet: cli.File?,  // where to save the sheet, in place of sheet.svg
-  key: cli.File?,    // where to save the key, in place of key.svg
+  key: cli.File?,  // where to save the key, in place of key.svg
 }
 
 Options is cli.Cli {
@@ -38,10 +38,10 @@ data Stop { failure: Failure, message: Text }
 
 fn stop(failure: Failure, take message: Text) -> Stop { Stop { failure, message } }
 
-fn load_picture(file: cli.File) -> Picture {
-  text = io.read_text(file.path()) catch e { fail stop(:bad_command, "{e}") }
+fn load_picture(path: Path, name: Str) -> Picture {
+  text = io.read_text(path) catch e { fail stop(:bad_command, "{e}") }
   picture = svg_reader.read_picture(text) catch e {
-    fail stop(:unusable_picture, "{file.text()}:{e.line}: {e.reason}")
+    fail stop(:unusable_picture, "{name}:{e.line}: {e.reason}")
   }
 
   if picture.shapes.is_empty() {
@@ -93,7 +93,7 @@ fn run(options: Options) {
     fail stop(:bad_command, "--problems: {e.message()}")
   }
 
-  picture = load_picture(options.picture)
+  picture = load_picture(options.picture.path(), options.picture.text())
   request = Request { kinds, shard_count: options.shards, paper: options.paper, seed: options.seed }
   made = make_worksheet(picture, request)
   sheet: Path = options.sheet?.path() else "sheet.svg"
