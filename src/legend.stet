@@ -6,6 +6,8 @@ import ./problems { Kinds, Problem }
 // The ranges are fitted to this many problems of each kind, so that the kinds are evenly mixed.
 const sample_size = 1000
 
+const legend_tries = 16
+
 // The answers from `low` to `high`, including both, select `crayon`.
 pub data Band { crayon: Crayon, low: Int, high: Int }
 
@@ -43,7 +45,7 @@ pub fn deal(wanted: [Crayon], kinds: Kinds, edit rng: random.Rng) -> Deal {
   }
 
   sample = draw_sample(kinds, edit rng)
-  legend = divide_answers(sample.map(problem => Int(problem.answer)).sorted(), wanted, edit rng)
+  legend = choose_legend(sample, wanted, edit rng)
   var problems = List<Problem>(), uses = Map<Problem, Int>()
   for crayon in wanted {
     problem = least_used(sample, legend, crayon, uses)
@@ -79,9 +81,35 @@ fn least_used(
     else panic("every range has an answer from the sample")
 }
 
+// Returns the one of a few random legends that needs the fewest problems repeated. With sums to 10,
+// say, a sky that got the answers 2 to 4 would have only six problems to share.
+fn choose_legend(sample: [Problem], wanted: [Crayon], edit rng: random.Rng) -> Legend {
+  answers = sample.map(problem => Int(problem.answer)).sorted()
+  different = Set.of(sample).keys()
+  var legends = List<Legend>()
+
+  // Extra weight keeps a rare crayon's range from shrinking to one telltale answer, so it wins a
+  // tie. Where answers are scarce, the busy crayons need them more.
+  for extra_weight in [4, 0] {
+    for _ in 0..legend_tries {
+      legends.push(divide_answers(answers, wanted, extra_weight, edit rng))
+    }
+  }
+
+  legends.min_by(legend => legend.bands.sum(band => {
+    needed = wanted.count(crayon => crayon == band.crayon)
+    max(0, needed - different.count(problem => band.has(problem.answer)))
+  })) else panic("some were tried")
+}
+
 // Splits the sample's sorted answers among the crayons, in a random order. A crayon that has more
 // shards gets more of the sample, so that its problems repeat less.
-fn divide_answers(answers: [Int], wanted: [Crayon], edit rng: random.Rng) -> Legend {
+fn divide_answers(
+  answers: [Int],
+  wanted: [Crayon],
+  extra_weight: Size,
+  edit rng: random.Rng,
+) -> Legend {
   var crayons = Crayon.all.filter(crayon => wanted.has(crayon))
   rng.shuffle(edit crayons)
   distinct = Set.of(answers).keys()
@@ -89,8 +117,7 @@ fn divide_answers(answers: [Int], wanted: [Crayon], edit rng: random.Rng) -> Leg
     fail TooFewAnswers { answer_count: distinct.size, crayon_count: crayons.size }
   }
 
-  // The extra weight keeps a rare crayon's range from shrinking to one telltale answer.
-  weights = crayons.map(crayon => wanted.count(each => each == crayon) + 4)
+  weights = crayons.map(crayon => wanted.count(each => each == crayon) + extra_weight)
   var legend = Legend { bands: [] }, taken = 0
   for i, crayon in crayons {
     fair_high = answers[(answers.size * weights[..i + 1].sum()).ceil_div(weights.sum()) - 1]

@@ -33,3 +33,8 @@ test "no problem repeats while there are others, and the kinds are mixed" {
   expect Set.of(dealt.problems).size == 80
   expect 25 <= dealt.problems.count(problem => problem.operation == :multiply) <= 55
 }
+
+test "the busiest crayon gets answers that have many problems" {
+  wanted = List.filled(20, Crayon.blue) + [Crayon.red, :green, :gray, :pink, :tan, :yellow]
+  expect Set.of(deal_for(wanted, "add:10", each(0..10)).problems[..20]).size >= 15
+}
