@@ -12,3 +12,16 @@
 5. The shards cover the whole picture, with no gaps and no overlaps.
 6. The class only gets the kinds of problems that the teacher asked for, and every answer is a whole number above zero.
 7. The teacher's picture is never overwritten.
+
+## Other rules
+- The legend's ranges run from the lowest answer to the highest with no gaps. A crayon that has more shards tends to get more answers, and one that's only in filled shards isn't listed.
+- A problem only repeats once the others that were drawn for its crayon are used. No problem has a zero in place of a number.
+- If the problems have fewer different answers than the picture has crayons, no sheet is made. Nor is one made for a picture with no filled shapes, or with no room for any problem.
+- Every shard needs room for the longest problem of the chosen kinds. It's printed at about 9 to 12 points, on one line, or as a column where that allows larger print.
+- A shard under 40% of the usual size also joins a neighbor of its color, even if a label would fit.
+- `--shards` is a target. There are fewer if labels wouldn't fit in shards that small, and more if the picture has more patches of color.
+- Where no shape covers the picture, it's white. White shards get problems too, and the legend says "leave white".
+- A color that has a crayon's name, such as `brown`, is that crayon. The teacher is told when several colors become one crayon.
+- A circle or an ellipse becomes a polygon with 12 sides, a rectangle's rounded corners become square, and a partly transparent shape becomes solid. What's outside the `viewBox` is cut off.
+- The page turns sideways if that makes the picture larger.
+- The sheet's legend shows each crayon in color, and names it for a photocopy. The key shows each shard's answer in place of its problem.
