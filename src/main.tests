@@ -89,6 +89,68 @@ test "the teacher is told when two colors share a crayon" with scenarios {
   })
 }
 
+// Returns what's said of a picture after its files' names, with one shard for each patch of color.
+fn summary_of(view: Str, body: Str) -> Text {
+  write_file("picture.svg", "<svg viewBox='{view}'>{body}</svg>")
+  outcome = run_command("picture.svg --shards 1")
+  expect outcome.exit_code == 0
+  expect_solvable(read_printout(saved("sheet.svg")), read_printout(saved("key.svg")))
+  outcome.stdout.strip_prefix("Saved sheet.svg and key.svg.\n") else panic("the files are named")
+}
+
+fn summary_of_stripes(fills: [Str]) -> Text {
+  stripes =
+    List.filled_by(fills.size, x => "<rect x='{x}' width='1' height='2' fill='{fills[x]}'/>")
+  summary_of("0 0 {fills.size} 2", stripes.join(""))
+}
+
+const sky = "<rect width='100' height='100' fill='skyblue'/>"
+
+test "a gray elephant is gray in the legend and on the key" with scenarios {
+  with_tool(() => {
+    grass = "<rect y='80' width='100' height='20' fill='green'/>"
+    elephant = "<polygon fill='#cccccc' points='10,70 12,35 25,22 45,28 80,30 90,45 88,80 74,80 72,62 50,62 48,80 34,80 32,52 22,48 20,70'/>"
+    expect summary_of("0 0 100 100", "{sky}{grass}{elephant}")
+      == "4 problems, and 0 shards already filled. Crayons: gray, green, light blue.\n"
+
+    key = read_printout(saved("key.svg"))
+    expect key.crayons.first_where(crayon => crayon.words[1] == "gray")?.fill == "#969696"
+    expect key.shards.map(shard => shard.fill).sorted()
+      == ["#229c3a", "#969696", "#9bd4f5", "#9bd4f5"]
+  })
+}
+
+test "a gray speck comes filled with gray" with scenarios {
+  with_tool(() => {
+    speck = "<rect x='20' y='20' width='2' height='2' style='fill:#ccc'/>"
+    expect summary_of("0 0 100 100", "{sky}{speck}")
+      == "1 problem, and 1 shard already filled. Crayons: light blue.\n"
+    expect read_printout(saved("sheet.svg")).shards.map(shard => shard.fill).sorted()
+      == ["#969696", "none"]
+  })
+}
+
+test "the list of crayons keeps grays and colors apart" with scenarios {
+  with_tool(() => {
+    (left, right, crayons) = each(
+      ("#555555", "brown", "brown, gray"),
+      ("#4f4f4f", "#dfdfdf", "black, gray"),
+      ("#505050", "#e0e0e0", "gray, white"),
+      ("#c4c9d4", "#c4c9d5", "gray, light blue"),
+      ("steelblue", "gray", "blue, gray"),
+    )
+    expect summary_of_stripes([left, right])
+      == "2 problems, and 0 shards already filled. Crayons: {crayons}.\n"
+  })
+}
+
+test "the teacher is told when two grays share a crayon" with scenarios {
+  with_tool(() => {
+    expect summary_of_stripes(["lightgray", "red", "rgb(206,206,206)"])
+      == "3 problems, and 0 shards already filled. Crayons: gray, red.\nMore than one of the picture's colors became gray.\n"
+  })
+}
+
 test "the teacher is told when a sheet is left without its key" with scenarios {
   with_tool(() => {
     expect run_command("flag.svg -n 3 --key nowhere/key.svg") == refused(
