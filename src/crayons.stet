@@ -31,10 +31,28 @@ pub fn Crayon.color(self) -> colors.Color {
 }
 
 // One of a picture's colors, and the crayon that stands for it.
-pub data Paint { color: colors.Color, crayon: Crayon }
+pub type Paint { pub readonly color: colors.Color, pub readonly crayon: Crayon }
+  // A gray is never given a color, and a strong color never loses its own.
+  claim if is_gray(@color) { @crayon is :black | :gray | :white }
+  claim if is_strong(@color) { @crayon is not :black | :gray | :white }
+
+spec fn is_gray(color: colors.Color) -> Bool { not has_channels_apart(color, 17) }
+spec fn is_strong(color: colors.Color) -> Bool { has_channels_apart(color, 80) }
+
+// Two of the color's red, green and blue values differ by `gap` or more.
+spec fn has_channels_apart(color: colors.Color, gap: Int) -> Bool {
+  (red, green, blue) = (Int(color.red()), Int(color.green()), Int(color.blue()))
+  (red - green).abs() >= gap or (green - blue).abs() >= gap or (blue - red).abs() >= gap
+}
 
 // Returns none if the text isn't a CSS color.
 pub fn Paint.from_css(text: Str) -> Paint? {
+  claim result?.color == colors.parse(text)
+  claim if result is some(paint) and is_gray(paint.color) {
+    total = Int(paint.color.red()) + paint.color.green() + paint.color.blue()
+    (paint.crayon == :black) == (total < 3 * 80) and (paint.crayon == :white) == (total >= 3 * 224)
+  }
+
   color = try colors.parse(text)
 
   // A name is taken at its word, since CSS's "brown", for one, is nearer to a red crayon.

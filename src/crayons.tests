@@ -35,3 +35,28 @@ test "a strong color gets a colored crayon" { expect for_css("steelblue") == :bl
 test "each crayon is the nearest to its own color" (crayon: Crayon) {
   expect nearest(crayon.color()) == crayon
 }
+
+// Generated channels seldom differ by just the amounts at which the rule changes.
+fn with_spread(spread: Int, level: u8, middle: u8, order: u8) -> colors.Color {
+  low = Int(level) % (256 - spread)
+  var channels = [low, low + Int(middle) % (spread + 1), low + spread]
+  channels.swap(0, order % 3)
+  channels.swap(1, 1 + order / 3 % 2)
+  colors.rgb(u8(channels[0]), u8(channels[1]), u8(channels[2]))
+}
+
+test "a color that isn't a gray gets the nearest crayon that it may, however it's written" (
+  level: u8,
+  middle: u8,
+  order: u8,
+) {
+  spread = each(17, 40, 79, 80, 110, 255)
+  color = with_spread(spread, level, middle, order)
+  (red, green, blue) = (color.red(), color.green(), color.blue())
+  crayon = for_css(each("{color}", "rgb({red},{green},{blue})", "RGB({red} {green} {blue} / 50%)"))
+    else panic("it's a color")
+
+  allowed = Crayon.all.filter(other => spread < 80 or other is not :black | :gray | :white)
+  expect allowed.has(crayon)
+  expect allowed.all(other => difference(crayon.color(), color) <= difference(other.color(), color))
+}
