@@ -1,6 +1,10 @@
 // The box of crayons that a sheet may ask for.
 import colors
 
+// A color's spread is the largest of its red, green and blue values, less the smallest.
+const max_gray_spread = 16
+const min_strong_spread = 80
+
 // `wax` is how the crayon looks on paper.
 pub table Crayon | title: Str    | wax: u32 {
   red            | "red"         | 0xe5262b
@@ -54,17 +58,34 @@ pub fn Paint.from_css(text: Str) -> Paint? {
   }
 
   color = try colors.parse(text)
+  choices = crayons_for(color)
 
   // A name is taken at its word, since CSS's "brown", for one, is nearer to a red crayon.
   name = text.lower_ascii()
-  named = Crayon.all.first_where(crayon => crayon.title.replace(" ", "") == name)
-  Paint { color, crayon: named else nearest(color) }
+  named = choices.first_where(crayon => crayon.title.replace(" ", "") == name)
+  Paint { color, crayon: named else nearest(color, choices) }
 }
 
 pub const black_paint = Paint { color: colors.rgb(0, 0, 0), crayon: :black }
 
-fn nearest(color: colors.Color) -> Crayon {
-  Crayon.all.min_by(crayon => difference(crayon.color(), color)) else panic("the box isn't empty")
+// Returns the crayons that may stand for the color. Nearness alone would mix up grays and colors,
+// since a pale blue crayon is nearer to a pale gray than the gray crayon is.
+fn crayons_for(color: colors.Color) -> List<Crayon> {
+  (red, green, blue) = (Int(color.red()), Int(color.green()), Int(color.blue()))
+  spread = max(red, max(green, blue)) - min(red, min(green, blue))
+  if spread <= max_gray_spread { return [shade_of_gray((red + green + blue) / 3)] }
+
+  Crayon.all.filter(crayon => spread < min_strong_spread or crayon is not :black | :gray | :white)
+}
+
+table shade_of_gray(average: Int) -> Crayon {
+  0..=79   => :black
+  80..=223 => :gray
+  else     => :white
+}
+
+fn nearest(color: colors.Color, choices: [Crayon]) -> Crayon {
+  choices.min_by(crayon => difference(crayon.color(), color)) else panic("every color has a crayon")
 }
 
 // Lightness counts for less than hue, since a child can press harder or more softly.

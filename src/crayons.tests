@@ -32,8 +32,24 @@ test for_css {
 
 test "a strong color gets a colored crayon" { expect for_css("steelblue") == :blue }
 
+// Between a gray and a strong color, with a spread of 17 to 79, any crayon may be the nearest.
+test for_css {
+  "#c4c9d5"   => :light_blue
+  "#ffffee"   => :white
+  "#000011"   => :black
+  "slategray" => :gray
+  "wheat"     => :peach
+  "#4f7f9e"   => :gray
+}
+
+// CSS has no color called "peach".
+test "a crayon's name means that crayon" {
+  crayon = each(Crayon.all.filter(other => other != :peach))
+  expect for_css(crayon.title.replace(" ", "")) == crayon
+}
+
 test "each crayon is the nearest to its own color" (crayon: Crayon) {
-  expect nearest(crayon.color()) == crayon
+  expect nearest(crayon.color(), crayons_for(crayon.color())) == crayon
 }
 
 // Generated channels seldom differ by just the amounts at which the rule changes.
