@@ -44,6 +44,13 @@ test "a fill is inherited, and the style attribute wins" {
     == "ryrb .... .... ...."
 }
 
+fn styled(style: Str) -> Text { drawn("<rect width='1' height='1' style='{style}'/>") }
+
+test "a red fill is red in capitals or beside a comment" {
+  expect styled(each("FILL:red", "/* roof */ fill:red", "fill:red;/* was; fill:gray; */"))
+    == "r... .... .... ...."
+}
+
 test "what SVG wouldn't fill is left out" {
   square = "<rect width='4' height='4'/>"
   expect drawn(
