@@ -1,3 +1,4 @@
+import arrays
 import ./geometry { Rect }
 import ./sketch { at }
 
@@ -49,6 +50,34 @@ fn styled(style: Str) -> Text { drawn("<rect width='1' height='1' style='{style}
 test "a red fill is red in capitals or beside a comment" {
   expect styled(each("FILL:red", "/* roof */ fill:red", "fill:red;/* was; fill:gray; */"))
     == "r... .... .... ...."
+}
+
+// What CSS allows between the parts of a style.
+table Gap   | written: Str {
+  nothing   | ""
+  space     | " \n"
+  comment   | "/**/"
+  old_style | "/* a; fill:gray; display:none; */"
+}
+
+test "a style means what its attribute does, whatever its capitals, spaces and comments" (
+  gaps: [Gap; 5],
+  capitals: [Bool; 16],
+) {
+  (name, value) = each(
+    ("fill", "red"),
+    ("fill", "none"),
+    ("display", "none"),
+    ("fill-opacity", "0"),
+    ("transform", "translate(1,2)"),
+  )
+  spelled = List.filled_by(name.size, i => {
+    if capitals[i] { name[i..i + 1].upper_ascii() } else { name[i..i + 1].lower_ascii() }
+  })
+
+  [a, b, c, d, e] = arrays.map(gaps, gap => gap.written)
+  expect styled("{a}{spelled.join("")}{b}:{c}{value}{d};{e}")
+    == drawn("<rect width='1' height='1' {name}='{value}'/>")
 }
 
 test "what SVG wouldn't fill is left out" {
