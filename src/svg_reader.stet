@@ -150,15 +150,27 @@ fn read_fill(fill: Str) -> Paint? {
 }
 
 // The style attribute wins over an attribute with the property's name.
-fn property(tag: Tag, name: Str) -> Str? {
+fn property(tag: Tag, name: Str) -> Text? {
+  style = without_comments(tag.get("style") else "")
   var found = tag.get(name)
-  for declaration in (tag.get("style") else "").split(';') {
-    (key, value) = declaration.cut(':')
-    if key.trim() == name { found = value }
+  for declaration in style.split(';') {
+    (key, some(value)) = declaration.cut(':') else continue
+    if key.trim().equals_no_case_ascii(name) { found = value }
   }
 
   value = (try found).trim()
   if value == "inherit" { none } else { value }
+}
+
+// As in CSS, a comment counts as a space, and one that's left open runs to the end.
+fn without_comments(style: Str) -> Text {
+  var kept = "", rest = style
+  while rest.cut_text("/*") is (before, some(comment)) {
+    kept.add("{before} ")
+    rest = comment.cut_text("*/").1 else ""
+  }
+
+  kept + rest
 }
 
 // The elements that can be read as polygons.

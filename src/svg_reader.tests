@@ -52,6 +52,11 @@ test "a red fill is red in capitals or beside a comment" {
     == "r... .... .... ...."
 }
 
+test "an unfinished style leaves the fill as it is" {
+  style = each("fill", "/* a; fill:gray")
+  expect drawn("<rect width='1' height='1' fill='red' style='{style}'/>") == "r... .... .... ...."
+}
+
 // What CSS allows between the parts of a style.
 table Gap   | written: Str {
   nothing   | ""
