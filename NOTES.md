@@ -1,8 +1,7 @@
 # Notes
 
 ## Open questions
-- The spec doesn't say what file a picture comes in. It's an SVG file here, since a teacher can see one and draw one.
-- The spec doesn't say how a picture's colors become crayons. Each becomes the nearest crayon in a fixed box, so that a photocopied sheet can name it. Two close colors can then share a crayon.
+None.
 
 ## Rules that must always hold
 1. Every problem's answer belongs to exactly one crayon on the sheet.
@@ -12,6 +11,8 @@
 5. The shards cover the whole picture, with no gaps and no overlaps.
 6. The class only gets the kinds of problems that the teacher asked for, and every answer is a whole number above zero.
 7. The teacher's picture is never overwritten.
+8. A gray part of the picture is only colored black, gray or white. README.md says which colors are grays, and which are strong.
+9. A strongly colored part is never colored black, gray or white.
 
 ## Other rules
 - The legend's ranges run from the lowest answer to the highest with no gaps. A crayon that has more shards tends to get more answers, and one that's only in filled shards isn't listed.
@@ -21,7 +22,7 @@
 - A shard under 40% of the usual size also joins a neighbor of its color, even if a label would fit.
 - `--shards` is a target. There are fewer if labels wouldn't fit in shards that small, and more if the picture has more patches of color.
 - Where no shape covers the picture, it's white. White shards get problems too, and the legend says "leave white".
-- A color that has a crayon's name, such as `brown`, is that crayon. The teacher is told when several colors become one crayon.
+- The teacher is told when several colors become one crayon.
 - A circle or an ellipse becomes a polygon with 12 sides, a rectangle's rounded corners become square, and a partly transparent shape becomes solid. What's outside the `viewBox` is cut off.
 - The page turns sideways if that makes the picture larger.
 - The sheet's legend shows each crayon in color, and names it for a photocopy. The key shows each shard's answer in place of its problem.

@@ -20,9 +20,19 @@ It saves the uncolored sheet.svg and the colored key.svg, replacing any that are
 The default is `add,subtract`, in about 80 shards. The exit code is 1 if no sheet can be made from the picture, 2 for a wrong command or a file that can't be read, and 3 if saving failed.
 
 ## Pictures
-A picture is an SVG file with a `viewBox`, like those in pictures/. It may have `polygon`, `polyline`, `rect`, `circle`, `ellipse`, and `path` with straight lines, in groups and with transforms. Each needs a plain `fill`, which becomes the nearest of 21 crayons. Strokes are ignored, and curves, text, gradients and style sheets are refused. Large, angular shapes on a colored background hide best. A detail narrower than about a centimeter comes already filled.
+A picture is an SVG file with a `viewBox`, like those in pictures/. It may have `polygon`, `polyline`, `rect`, `circle`, `ellipse`, and `path` with straight lines, in groups and with transforms. Each needs a plain `fill`, which becomes one of 21 crayons. Strokes are ignored, and curves, text, gradients and style sheets are refused. Large, angular shapes on a colored background hide best. A detail narrower than about a centimeter comes already filled.
+
+## Colors
+A color's spread is the largest of its red, green and blue values, from 0 to 255, less the smallest. The rule is the same however the color is written.
+- A color with a spread of 16 or less is a gray. It becomes black if the average of its three values is under 80, white if that's 224 or more, and gray otherwise.
+- A color with a spread of 80 or more is strong. It never becomes black, gray or white, and gets the nearest of the other crayons.
+- For any other color, the nearest of all the crayons is a best guess: `slategray` becomes gray, and `beige` becomes white.
+
+To be sure of a crayon, use its name, such as `brown` or `lightblue`. CSS has no `peach`, so write `peachpuff` for that one.
 
 ## What's proved
+A gray fill gets black, gray or white by the rule above, and a strong one never gets any of those. Finding a shape's fill in the file, and giving its crayon to the shape's shards, are only tested.
+
 These hold for every worksheet that's made, before it's written as SVG.
 - Each problem's answer is in exactly one range of the legend, and that range's crayon is its shard's.
 - Each answer is right, and is a whole number above zero. Each problem is of a kind that was asked for, within its limit.
@@ -34,6 +44,7 @@ Tests read the printed SVG back with their own geometry and arithmetic, and work
 - that a shard's crayon is the picture's color there, and that the shards leave no gap or overlap
 - that the printed problems, ranges and key match the worksheet, and that the text stays in its shard
 - that room for a label is found, and that a shard only comes filled if it has no neighbor of its color
+- that a color that isn't a gray gets the nearest crayon that the rule allows, and that a crayon's name means that crayon
 - that shards are alike in size, and that pictures and options are read correctly
 
 How well the subject hides was judged by eye.
