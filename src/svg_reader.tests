@@ -1,4 +1,3 @@
-import arrays
 import ./geometry { Rect }
 import ./sketch { at }
 
@@ -80,7 +79,7 @@ test "a style means what its attribute does, whatever its capitals, spaces and c
     if capitals[i] { name[i..i + 1].upper_ascii() } else { name[i..i + 1].lower_ascii() }
   })
 
-  [a, b, c, d, e] = arrays.map(gaps, gap => gap.written)
+  [a, b, c, d, e] = gaps.map(gap => gap.written) else panic("there are five gaps")
   expect styled("{a}{spelled.join("")}{b}:{c}{value}{d};{e}")
     == drawn("<rect width='1' height='1' {name}='{value}'/>")
 }
