@@ -19,12 +19,25 @@ pub type Legend { pub readonly bands: List<Band> }
     every earlier in 0..later { @bands[earlier].high < @bands[later].low }
   }
 
+  // No range is empty, and each starts right after the one before it.
+  claim every band in @bands { band.low <= band.high }
+  claim every i in 1..@bands.size { @bands[i].low == @bands[i - 1].high + 1 }
+
+  // No crayon has two ranges.
+  claim every later in 0..@bands.size {
+    every earlier in 0..later { @bands[earlier].crayon != @bands[later].crayon }
+  }
+
 // The answer is in exactly one of the legend's ranges, and that range is the crayon's.
 pub spec fn Legend.selects(self, answer: Int, crayon: Crayon) -> Bool {
   any i in 0..@bands.size {
     @bands[i].crayon == crayon
       and every j in 0..@bands.size { (@bands[j].low <= answer <= @bands[j].high) == (j == i) }
   }
+}
+
+spec fn Legend.only_lists(self, crayons: [Crayon]) -> Bool {
+  every band in @bands { crayons.has(band.crayon) }
 }
 
 pub data Deal { legend: Legend, problems: List<Problem> }
@@ -43,6 +56,9 @@ pub fn deal(wanted: [Crayon], kinds: Kinds, edit rng: random.Rng) -> Deal {
       any kind in kinds { kind.allows(problem) }
     }
   }
+
+  // The class isn't asked for a crayon that no problem needs.
+  claim if succeeds { result.legend.only_lists(wanted) }
 
   sample = draw_sample(kinds, edit rng)
   legend = choose_legend(sample, wanted, edit rng)
@@ -84,6 +100,8 @@ fn least_used(
 // Returns the one of a few random legends that needs the fewest problems repeated. With sums to 10,
 // say, a sky that got the answers 2 to 4 would have only six problems to share.
 fn choose_legend(sample: [Problem], wanted: [Crayon], edit rng: random.Rng) -> Legend {
+  claim if succeeds { result.only_lists(wanted) }
+
   answers = sample.map(problem => Int(problem.answer)).sorted()
   different = Set.of(sample).keys()
   var legends = List<Legend>()
@@ -110,6 +128,8 @@ fn divide_answers(
   extra_weight: Size,
   edit rng: random.Rng,
 ) -> Legend {
+  claim if succeeds { result.only_lists(wanted) }
+
   var crayons = Crayon.all.filter(crayon => wanted.has(crayon))
   rng.shuffle(edit crayons)
   distinct = Set.of(answers).keys()
@@ -136,7 +156,9 @@ fn divide_answers(
 }
 
 fn Legend.add(edit self, band: Band) {
-  require @bands.all(earlier => earlier.high < band.low)
+  require band.low <= band.high
+  require if @bands.last() is some(before) { band.low == before.high + 1 } else { true }
+  require @bands.all(earlier => earlier.crayon != band.crayon)
 
   @bands.push(band)
 }
