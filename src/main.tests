@@ -1,6 +1,7 @@
 // These tests run the real main on a simulated machine.
 import server/scenarios { CommandResult, read_file, run_command, write_file }
-import ./printout { expect_solvable, read_printout }
+import ./crayons { Crayon }
+import ./printout { Wax, expect_solvable, read_printout }
 
 const flag = "<svg viewBox='0 0 3 2'><rect width='1' height='2' fill='blue'/><rect x='2' width='1' height='2' fill='red'/></svg>"
 
@@ -102,6 +103,19 @@ fn summary_of_stripes(fills: [Str]) -> Text {
   stripes =
     List.filled_by(fills.size, x => "<rect x='{x}' width='1' height='2' fill='{fills[x]}'/>")
   summary_of("0 0 {fills.size} 2", stripes.join(""))
+}
+
+test "each crayon's name in the legend matches its swatch, and the picture's color" with scenarios {
+  expect Wax.all.map(wax => wax.name) == Crayon.all.map(crayon => crayon.name)
+  with_tool(() => {
+    for wax in Wax.all {
+      name = wax.caption.trim_prefix("leave ")
+      expect summary_of_stripes([wax.css])
+        == "1 problem, and 0 shards already filled. Crayons: {name}.\n"
+      expect read_printout(saved("sheet.svg")).crayons.map(crayon => (crayon.words[1], crayon.fill))
+        == [(wax.caption, wax.swatch)]
+    }
+  })
 }
 
 const sky = "<rect width='100' height='100' fill='skyblue'/>"

@@ -8,6 +8,32 @@ pub data Piece { rings: List<List<Spot>>, fill: Text, words: List<Text> = [], in
 
 pub data Printout { frame: List<F64> = [], shards: List<Piece> = [], crayons: List<Piece> = [] }
 
+// How a picture asks for each crayon, what the legend calls it, and its swatch. These are written
+// out, and each swatch was compared with its name by eye.
+pub table Wax | css: Str     | caption: Str  | swatch: Str {
+  red         | "red"        | "red"         | "#e5262b"
+  dark_red    | "darkred"    | "dark red"    | "#8f1420"
+  orange      | "orange"     | "orange"      | "#ff8c1a"
+  yellow      | "yellow"     | "yellow"      | "#ffe330"
+  light_green | "lightgreen" | "light green" | "#9be06a"
+  green       | "green"      | "green"       | "#229c3a"
+  dark_green  | "darkgreen"  | "dark green"  | "#0f5c28"
+  turquoise   | "turquoise"  | "turquoise"   | "#25c4bc"
+  light_blue  | "lightblue"  | "light blue"  | "#9bd4f5"
+  blue        | "blue"       | "blue"        | "#2060e0"
+  dark_blue   | "darkblue"   | "dark blue"   | "#14207d"
+  purple      | "purple"     | "purple"      | "#7d2ca0"
+  lavender    | "lavender"   | "lavender"    | "#c5a3e8"
+  magenta     | "magenta"    | "magenta"     | "#e52cb0"
+  pink        | "pink"       | "pink"        | "#ffa3c4"
+  peach       | "peachpuff"  | "peach"       | "#ffd3ad"
+  tan         | "tan"        | "tan"         | "#d2aa73"
+  brown       | "brown"      | "brown"       | "#86502a"
+  gray        | "gray"       | "gray"        | "#969696"
+  black       | "black"      | "black"       | "#222222"
+  white       | "white"      | "leave white" | "#ffffff"
+}
+
 fn number(text: Str?) -> F64 { text?.to_float() else panic("a number is missing") }
 
 fn rings_of(path: Str) -> List<List<Spot>> {
@@ -116,10 +142,21 @@ fn Printout.colors_for(self, answer: F64) -> List<Text> {
     .map(crayon => crayon.fill)
 }
 
+// The legend has the crayons that the problems need, once each. On a photocopy, a child only has
+// their names to go by.
+fn expect_clear_legend(key: Printout) {
+  needed = Set.of(key.shards.filter(shard => not shard.words.is_empty()).map(shard => shard.fill))
+  expect key.crayons.map(crayon => crayon.fill).sorted() == needed.keys().sorted()
+  for crayon in key.crayons {
+    expect Wax.all.first_where(wax => wax.caption == crayon.words[1])?.swatch == crayon.fill
+  }
+}
+
 // Works the whole sheet, and compares the result with the key.
 pub fn expect_solvable(sheet: Printout, key: Printout) {
   expect sheet.shards.map(shard => shard.rings) == key.shards.map(shard => shard.rings)
   expect sheet.crayons == key.crayons
+  expect_clear_legend(key)
   expect sheet.shards.sum(shard => shard.area()) == sheet.frame[2] * sheet.frame[3]
   for i, shard in sheet.shards {
     solved = key.shards[i]
