@@ -121,14 +121,31 @@ fn Piece.holds_its_ink(self) -> Bool {
   })
 }
 
-fn Piece.solve(self) -> F64 {
+fn Piece.problem(self) -> (F64, Text, F64) {
   words = @words.join(" ")
   [left, sign, right] = words.split(' ').list() else panic("\"{words}\" isn't a problem")
+  (number(left), sign, number(right))
+}
+
+fn Piece.solve(self) -> F64 {
+  (left, sign, right) = @problem()
   match sign {
-    "+" => number(left) + number(right)
-    "−" => number(left) - number(right)
-    "×" => number(left) * number(right)
-    "÷" => number(left) / number(right)
+    "+" => left + right
+    "−" => left - right
+    "×" => left * right
+    "÷" => left / right
+    else => panic("\"{sign}\" isn't a sign")
+  }
+}
+
+// Returns what `--problems` calls the shard's problem, and the least limit that allows it.
+pub fn Piece.kind(self) -> (Text, F64) {
+  (left, sign, right) = @problem()
+  match sign {
+    "+" => ("add", left + right)
+    "−" => ("subtract", left)
+    "×" => ("multiply", max(left, right))
+    "÷" => ("divide", max(left / right, right))
     else => panic("\"{sign}\" isn't a sign")
   }
 }

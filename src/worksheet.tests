@@ -1,4 +1,5 @@
-import ./printout { Printout, expect_solvable, read_printout, sides, surround }
+import ./drawings { Drawing }
+import ./printout { Printout, Wax, expect_solvable, read_printout, sides }
 import ./svg_reader
 import ./svg_writer
 
@@ -26,61 +27,13 @@ test "the problems need an answer for each crayon" {
   }
 }
 
-// Corners lie on a coarse grid, some of it outside the picture, so that edges often overlap or
-// meet.
-type Step = Int where -2 <= it <= 12
-type Corners = List<(Step, Step)> where 3 <= it.size <= 7
-type Paint = red | blue | yellow | white
-type Drawing = List<(Paint, Corners)> where it.size <= 6
-
-// Checks the printed pages against the drawing itself. It returns the key.
+// Checks the printed pages against the drawing itself. It returns the sheet.
 fn expect_faithful(drawing: Drawing, request: Request) -> Printout {
-  body = drawing.map(((paint, corners)) => {
-    points = corners.map(((x, y)) => "{x},{y}").join(" ")
-    "<polygon points='{points}' fill='{paint.name}' fill-rule='evenodd'/>"
-  })
-
-  made = make(svg_reader.read_picture("<svg viewBox='0 0 10 10'>{body.join("")}</svg>"), request)
+  made = make(svg_reader.read_picture(drawing.svg()), request)
+  sheet = read_printout(svg_writer.draw(made, :sheet, 1))
   key = read_printout(svg_writer.draw(made, :key, 1))
-  expect_solvable(read_printout(svg_writer.draw(made, :sheet, 1)), key)
-
-  [left, top, width, height] = key.frame else panic("the key has a frame")
-  layers = drawing.map(((paint, corners)) => {
-    (paint, corners.map(((x, y)) => (left + F64(x) * width / 10.0, top + F64(y) * height / 10.0)))
-  })
-
-  for i in 0..300 {
-    spot =
-      (left + (F64(i % 20) + 0.377) * width / 20.0, top + (F64(i / 20) + 0.613) * height / 15.0)
-
-    // Rounding may move a border by a tenth of a millimeter.
-    nearby = [(-10.0, -10.0), (10.0, -10.0), (0.0, 0.0), (-10.0, 10.0), (10.0, 10.0)].map(
-      ((x, y)) => {
-        layers.last_where(layer => surround([layer.1], (spot.0 + x, spot.1 + y)))?.0 else :white
-      }
-    )
-    covering = key.shards.filter(shard => surround(shard.rings, spot))
-    expect covering.size == 1
-    expect nearby.any(
-      paint => covering[0].fill
-        == "#{(Crayon.from_name(paint.name) else panic("a paint is a crayon")).wax.hex(6)}"
-    )
-  }
-
-  key
-}
-
-test "any drawing gives a sheet that colors in as that drawing" (
-  drawing: Drawing,
-  shard_count: ShardCount,
-  seed: Int,
-) {
-  set_time_limit(120s)
-  key = expect_faithful(drawing, Request {
-    kinds: problems.parse_kinds("add,divide"),
-    shard_count,
-    seed,
-  })
+  expect_solvable(sheet, key)
+  drawing.expect_shown_by(key)
 
   // A shard only comes filled if it has no neighbor of its color.
   for shard in key.shards.filter(each => each.words.is_empty()) {
@@ -89,5 +42,74 @@ test "any drawing gives a sheet that colors in as that drawing" (
       other => other.fill == shard.fill
         and sides(other.rings).any(((a, b)) => backward.has("{a} {b}"))
     )
+  }
+
+  sheet
+}
+
+// Corners lie on a coarse grid, some of it outside the picture, so that edges often overlap or
+// meet. With few colors, neighbors often match.
+type Step = Int where -2 <= it <= 12
+type Corners = List<(Step, Step)> where 3 <= it.size <= 7
+
+table Paint | wax: Wax {
+  red       | :red
+  blue      | :blue
+  yellow    | :yellow
+  white     | :white
+}
+
+type Polygons = List<(Paint, Corners, Bool)> where it.size <= 6
+
+test "any polygons on a grid give a sheet that colors in as they do" (
+  polygons: Polygons,
+  shard_count: ShardCount,
+  seed: Int,
+) {
+  set_time_limit(120s)
+  figures = polygons.map(((paint, corners, is_even_odd)) => {
+    drawings.polygon(corners.map(((x, y)) => (F64(x), F64(y))), paint.wax, is_even_odd)
+  })
+
+  _ = expect_faithful(
+    Drawing { corner: (0.0, 0.0), size: (10.0, 10.0), figures },
+    Request { kinds: problems.parse_kinds("add,divide"), shard_count, seed },
+  )
+}
+
+// Each limit allows more answers than a drawing has crayons.
+fn random_limits(edit rng: random.Rng) -> List<(Text, Int)> {
+  var limits = List<(Text, Int)>()
+  for (name, least, most) in [
+    ("add", 20, 10_000),
+    ("subtract", 20, 10_000),
+    ("multiply", 6, 100),
+    ("divide", 14, 100),
+  ] {
+    limits.push((name, [least, rng.between(least, most), most][rng.below(3)]))
+  }
+
+  rng.shuffle(edit limits)
+  limits.truncate(rng.between(1, 4))
+  limits
+}
+
+test "any drawing, on any paper and with any problems, gives a sheet that colors in as it does" (
+  seed: Int,
+) {
+  set_time_limit(120s)
+  var rng = random.new(seed)
+  drawing = drawings.random_drawing(edit rng)
+  limits = random_limits(edit rng)
+  sheet = expect_faithful(drawing, Request {
+    kinds: problems.parse_kinds(limits.map(((name, limit)) => "{name}:{limit}").join(",")),
+    shard_count: rng.between(1, 100),
+    paper: Paper.all[rng.below(Paper.all.size)],
+    seed,
+  })
+
+  for shard in sheet.shards.filter(each => not each.words.is_empty()) {
+    (name, least_limit) = shard.kind()
+    expect limits.any(asked => asked.0 == name and least_limit <= F64(asked.1))
   }
 }
