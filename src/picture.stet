@@ -51,6 +51,11 @@ pub fn FramedPicture.crayon_at(self, point: Point) -> Crayon {
   @layers.last_where(layer => layer.covers(point))?.crayon else :white
 }
 
+// Moves a point off the frame's left or bottom side, which no shape counts as covering.
+pub fn FramedPicture.within(self, point: Point) -> Point {
+  Point { x: max(point.x, @frame.left + 1), y: min(point.y, @frame.bottom - 1) }
+}
+
 // The frame's sides and every shape's edges, even those that are covered up.
 pub fn FramedPicture.lines(self) -> List<Edge> {
   geometry.ring_through(@frame.corners()) + @layers.flat_map(layer => layer.edges)

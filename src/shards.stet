@@ -26,13 +26,23 @@ pub fn colored(regions: [Region], picture: FramedPicture) -> List<Shard> {
 // Rounding moves edges by a hair, so a single point near one could give the wrong color. Many
 // points vote instead.
 fn crayon_of(region: Region, picture: FramedPicture) -> Crayon {
-  var votes = Map<Crayon, Int>()
-  for stretch in region.stretches() {
-    votes.get_or_insert(picture.crayon_at(stretch.point_at(1, 2)), 0) += stretch.dx()
+  stretches = region.stretches()
+
+  // A region with no stretches is thinner than the line around it, so a color along it will do.
+  vote(if stretches.is_empty() { region.edges[..] } else { stretches[..] }, picture)
+}
+
+// The middle of each line votes, and a longer line counts for more.
+fn vote(lines: [Edge], picture: FramedPicture) -> Crayon {
+  var votes = Map<Crayon, F64>()
+  for line in lines {
+    votes.get_or_insert(
+      picture.crayon_at(picture.within(line.point_at(1, 2))),
+      0.0,
+    ) += line.length()
   }
 
-  // A region with no stretches is thinner than the line around it, so any nearby color will do.
-  votes.entry_list().max_by(entry => entry.value)?.key else picture.crayon_at(region.edges[0].start)
+  votes.entry_list().max_by(entry => entry.value)?.key else panic("a region has edges")
 }
 
 // Joins each shard that's too small to neighbors of its color, until it's large enough or has none

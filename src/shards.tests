@@ -1,5 +1,5 @@
 import ./geometry { Rect }
-import ./sketch { line }
+import ./sketch { at, line }
 import ./svg_reader
 
 // A unit of the picture is 100 on the page.
@@ -45,4 +45,16 @@ test "shards that only share a corner don't join" {
 test "a hairline through the middle of a shard doesn't decide its color" {
   picture = framed("<polygon points='5,1 5,5 5.01,9' fill='red'/>")
   expect cut(picture, []).max_by(shard => shard.region.area())?.crayon == :white
+}
+
+test "a hairline at the frame has the picture's color, and not the paper's" {
+  picture = framed("<rect width='10' height='10' fill='red'/>")
+  hairline = geometry.ring_through(
+    each(
+      [at(0, 0), at(1, 0), at(0, 1000)],
+      [at(501, 1000), at(500, 1000), at(500, 200)],
+      [at(1000, 1000), at(0, 1000), at(1000, 999)],
+    )
+  )
+  expect crayon_of(Region { edges: hairline }, picture) == :red
 }

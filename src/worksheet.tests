@@ -94,10 +94,7 @@ fn random_limits(edit rng: random.Rng) -> List<(Text, Int)> {
   limits
 }
 
-test "any drawing, on any paper and with any problems, gives a sheet that colors in as it does" (
-  seed: Int,
-) {
-  set_time_limit(120s)
+fn expect_faithful_at_random(seed: Int) {
   var rng = random.new(seed)
   drawing = drawings.random_drawing(edit rng)
   limits = random_limits(edit rng)
@@ -112,4 +109,15 @@ test "any drawing, on any paper and with any problems, gives a sheet that colors
     (name, least_limit) = shard.kind()
     expect limits.any(asked => asked.0 == name and least_limit <= F64(asked.1))
   }
+}
+
+test "any drawing, on any paper and with any problems, gives a sheet that colors in as it does" (
+  seed: Int,
+) {
+  set_time_limit(120s)
+  expect_faithful_at_random(seed)
+}
+
+test "a hairline that ends at the frame doesn't take the paper's color" {
+  expect_faithful_at_random(16_747_546)
 }
