@@ -2,6 +2,7 @@
 import ./geometry { Point, Rect, Region }
 import ./problems { Operands, Problem }
 import ./room
+import ./outlines
 
 // From about 12 points down to about 9, which a young child can still read.
 type FontSize = Int where 320 <= it <= 440
@@ -67,7 +68,7 @@ pub fn Setting.scaled(self, hundredths: Int) -> Int { hundredths * @font_size / 
 // found. The largest print wins, and then a row.
 pub fn find_setting(region: Region, largest: Operands) -> Setting? {
   claim if result is some(setting) {
-    room.is_inside(setting.box(largest.left, largest.right), region)
+    outlines.is_inside(setting.box(largest.left, largest.right), region)
   }
 
   var best: Setting? = none
@@ -80,7 +81,7 @@ pub fn find_setting(region: Region, largest: Operands) -> Setting? {
       for font_size in font_sizes {
         if best is some(found) and found.font_size >= font_size { break }
         setting = Setting { center, layout, font_size }
-        if room.fits(setting.box(largest.left, largest.right), region) { best = setting }
+        if outlines.fits(setting.box(largest.left, largest.right), region) { best = setting }
       }
 
       if best?.font_size == font_sizes[0] { return best }
@@ -100,6 +101,6 @@ pub fn Label.box(self) -> Rect { @setting.box(@problem.left, @problem.right) }
 // A problem with smaller numbers fits wherever one with the largest does.
 pub proof fn shorter_fits(label: Label, largest: Operands, region: Region) {
   require largest.cover(label.problem)
-  require room.is_inside(label.setting.box(largest.left, largest.right), region)
-  claim room.is_inside(label.box(), region)
+  require outlines.is_inside(label.setting.box(largest.left, largest.right), region)
+  claim outlines.is_inside(label.box(), region)
 }

@@ -6,9 +6,9 @@ import ./legend { Legend }
 import ./page { Page, Paper }
 import ./picture { Picture }
 import ./problems { Kinds }
-import ./room
 import ./shards { Shard }
 import ./shatter
+import ./outlines
 
 pub type ShardCount = Int where it >= 1
 
@@ -30,7 +30,7 @@ pub data NoRoom {}
 pub spec fn is_sound(cell: Cell, legend: Legend, kinds: Kinds) -> Bool {
   label = cell.label else return true
   legend.selects(label.problem.answer, cell.shard.crayon)
-    and room.is_inside(label.box(), cell.shard.region)
+    and outlines.is_inside(label.box(), cell.shard.region)
     and any kind in kinds { kind.allows(label.problem) }
 }
 
@@ -65,7 +65,7 @@ fn label_shards(layout: Page, pieces: [Shard], kinds: Kinds, edit rng: random.Rn
   for shard in pieces {
     invariant every cell in cells { cell.label is none }
     invariant every each in roomy {
-      room.is_inside(each.1.box(largest.left, largest.right), each.0.region)
+      outlines.is_inside(each.1.box(largest.left, largest.right), each.0.region)
     }
 
     if labels.find_setting(shard.region, largest) is some(setting) {

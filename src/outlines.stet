@@ -1,0 +1,62 @@
+// What it means for a rectangle to lie inside an outline, and exact tests of that.
+part proofs/outlines
+
+import ./geometry { Edge, Point, Rect, Region }
+
+// Whether the point that's `part / whole` of the way along the edge is in the rectangle.
+pub spec fn is_in_at(edge: Edge, rect: Rect, part: Int, whole: Int) -> Bool {
+  x = edge.start.x * whole + (edge.end.x - edge.start.x) * part
+  y = edge.start.y * whole + (edge.end.y - edge.start.y) * part
+  rect.left * whole <= x <= rect.right * whole and rect.top * whole <= y <= rect.bottom * whole
+}
+
+pub spec fn never_touches(edge: Edge, rect: Rect) -> Bool {
+  every whole: Int {
+    every part in 0..=whole { whole == 0 or not is_in_at(edge, rect, part, whole) }
+  }
+}
+
+// Whether the edge runs upward, and passes to the left of the point.
+pub spec fn rises_left_of(start: Point, end: Point, x: Int, y: Int) -> Bool {
+  end.y <= y < start.y and (x - start.x) * (start.y - end.y) > (end.x - start.x) * (start.y - y)
+}
+
+// A ray from the point to the left crosses more rising edges than falling ones, or fewer.
+pub spec fn encloses(region: Region, x: Int, y: Int) -> Bool {
+  region.edges.sum(edge => {
+    if rises_left_of(edge.start, edge.end, x, y) {
+      1
+    } else if rises_left_of(edge.end, edge.start, x, y) {
+      -1
+    } else {
+      0
+    }
+  }) != 0
+}
+
+// The rectangle's center is in the region, and no point of the region's outline is in the
+// rectangle.
+pub spec fn is_inside(rect: Rect, region: Region) -> Bool {
+  encloses(region, (rect.left + rect.right) / 2, (rect.top + rect.bottom) / 2)
+    and every edge in region.edges { never_touches(edge, rect) }
+}
+
+pub fn fits(rect: Rect, region: Region) -> Bool {
+  proved require rect.left <= rect.right and rect.top <= rect.bottom
+  claim result == is_inside(rect, region)
+
+  region.has(rect.center()) and region.edges.all(edge => misses(edge, rect))
+}
+
+pub fn misses(edge: Edge, rect: Rect) -> Bool {
+  proved require rect.left <= rect.right and rect.top <= rect.bottom
+  claim result == never_touches(edge, rect)
+
+  span = edge.bounds()
+  if span.right < rect.left or rect.right < span.left { return true }
+  if span.bottom < rect.top or rect.bottom < span.top { return true }
+
+  proof apart_or_touching(edge, rect)
+  corners = rect.corners()
+  corners.all(corner => edge.side(corner) > 0) or corners.all(corner => edge.side(corner) < 0)
+}
