@@ -1,4 +1,5 @@
 // Exact geometry on the page. Lengths are whole hundredths of a millimeter, and y runs downward.
+import ./outlines
 
 pub const mm = 100
 
@@ -20,7 +21,18 @@ pub data Rect { left: Int, top: Int, right: Int, bottom: Int }
 
 // The part of the page that some closed rings of edges enclose. Its outer rings run clockwise, and
 // its holes counterclockwise, so it always lies to the right of its edges.
-pub data Region { edges: List<Edge> }
+pub data Region { edges: List<Edge> } where closes(edges)
+
+// As many edges leave each corner as arrive there.
+pub spec fn is_closed(edges: [Edge]) -> Bool {
+  is_permutation(edges.map(edge => edge.start), edges.map(edge => edge.end))
+}
+
+pub fn closes(edges: [Edge]) -> Bool {
+  claim if result { is_closed(edges) }
+
+  edges.map(edge => edge.start).sorted() == edges.map(edge => edge.end).sorted()
+}
 
 pub fn whole(length: F64) -> Int {
   length.round().to_int() else panic("a length on a page is finite")
@@ -125,6 +137,8 @@ pub fn area(edges: [Edge]) -> F64 {
 // Returns how many times closed rings wind clockwise around the point. It counts the edges that
 // pass strictly to the left of it.
 pub fn winding(edges: [Edge], point: Point) -> Int {
+  claim result == outlines.turns(edges, point)
+
   edges.sum(edge => {
     if edge.end.y <= point.y < edge.start.y and edge.side(point) > 0 { return 1 }
     if edge.start.y <= point.y < edge.end.y and edge.side(point) < 0 { return -1 }

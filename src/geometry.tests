@@ -27,3 +27,9 @@ test "neighbors lose the edge between them" {
 test "rings that touch at a corner stay apart" {
   expect rings(rectangle(0, 0, 5, 5) + rectangle(5, 5, 7, 7)).map(ring => area(ring)) == [25.0, 4.0]
 }
+
+test "only closed rings make a region" {
+  square = rectangle(0, 0, 5, 5)
+  expect closes(square) and closes(square + rectangle(5, 5, 7, 7))
+  expect not closes(square[1..]) and not closes(square + [square[0]])
+}

@@ -21,31 +21,45 @@ pub spec fn rises_left_of(start: Point, end: Point, x: Int, y: Int) -> Bool {
   end.y <= y < start.y and (x - start.x) * (start.y - end.y) > (end.x - start.x) * (start.y - y)
 }
 
-// A ray from the point to the left crosses more rising edges than falling ones, or fewer.
-pub spec fn encloses(region: Region, x: Int, y: Int) -> Bool {
-  region.edges.sum(edge => {
-    if rises_left_of(edge.start, edge.end, x, y) {
-      1
-    } else if rises_left_of(edge.end, edge.start, x, y) {
-      -1
-    } else {
-      0
-    }
-  }) != 0
+spec fn crossings(edge: Edge, x: Int, y: Int) -> Int {
+  if rises_left_of(edge.start, edge.end, x, y) {
+    1
+  } else if rises_left_of(edge.end, edge.start, x, y) {
+    -1
+  } else {
+    0
+  }
 }
 
-// The rectangle's center is in the region, and no point of the region's outline is in the
-// rectangle.
+// How many more rising edges than falling ones a ray from the point to the left crosses.
+pub spec fn turns(edges: [Edge], point: Point) -> Int {
+  edges.sum(edge => crossings(edge, point.x, point.y))
+}
+
+pub spec fn encloses(region: Region, point: Point) -> Bool { turns(region.edges, point) != 0 }
+
+pub spec fn is_in(point: Point, rect: Rect) -> Bool {
+  rect.left <= point.x <= rect.right and rect.top <= point.y <= rect.bottom
+}
+
+pub spec fn is_clear(rect: Rect, edges: [Edge]) -> Bool {
+  every edge in edges { never_touches(edge, rect) }
+}
+
+// All of the rectangle is in the region, and no point of the region's outline is in the rectangle.
 pub spec fn is_inside(rect: Rect, region: Region) -> Bool {
-  encloses(region, (rect.left + rect.right) / 2, (rect.top + rect.bottom) / 2)
-    and every edge in region.edges { never_touches(edge, rect) }
+  is_clear(rect, region.edges) and every point: Point {
+    if is_in(point, rect) { encloses(region, point) }
+  }
 }
 
 pub fn fits(rect: Rect, region: Region) -> Bool {
   proved require rect.left <= rect.right and rect.top <= rect.bottom
   claim result == is_inside(rect, region)
 
-  region.has(rect.center()) and region.edges.all(edge => misses(edge, rect))
+  center = rect.center()
+  proof turns_alike(region.edges, rect, center)
+  region.has(center) and region.edges.all(edge => misses(edge, rect))
 }
 
 pub fn misses(edge: Edge, rect: Rect) -> Bool {

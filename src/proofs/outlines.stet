@@ -51,3 +51,111 @@ spec fn ahead(start: Int, end: Int, low: Int, high: Int) -> (Int, Int, Int) {
     (start - end, start - high, start - low)
   }
 }
+
+// Closed rings wind the same way around all of a rectangle that they don't touch.
+pub proof fn turns_alike(edges: [Edge], rect: Rect, point: Point) {
+  require geometry.is_closed(edges), is_in(point, rect)
+  claim every other: Point {
+    if is_clear(rect, edges) and is_in(other, rect) { turns(edges, other) == turns(edges, point) }
+  } by {
+    turns_as_at_corner(edges, rect, other)
+    turns_as_at_corner(edges, rect, point)
+  }
+}
+
+// Between the top left corner and the point, an edge's count only changes by what its ends add and
+// take away. In closed rings, those cancel.
+proof fn turns_as_at_corner(edges: [Edge], rect: Rect, point: Point) {
+  require geometry.is_closed(edges), is_clear(rect, edges), is_in(point, rect)
+  claim turns(edges, point) == edges.sum(edge => crossings(edge, rect.left, rect.top))
+
+  (x, y) = (point.x, point.y)
+  prove every edge in edges {
+    crossings(edge, x, y) + passed(edge.start, rect, y)
+      == crossings(edge, rect.left, rect.top) + passed(edge.end, rect, y)
+  } by {
+    crossings_alike(edge, rect, x, y)
+  }
+
+  sums_alike(
+    edges,
+    edge => crossings(edge, x, y),
+    edge => passed(edge.start, rect, y),
+    edge => crossings(edge, rect.left, rect.top),
+    edge => passed(edge.end, rect, y),
+  )
+  permutation_sum(
+    edges.map(edge => edge.start),
+    edges.map(edge => edge.end),
+    corner => passed(corner, rect, y),
+  )
+  prove edges.sum(edge => passed(edge.start, rect, y))
+    == edges.sum(edge => passed(edge.end, rect, y))
+}
+
+proof fn sums_alike(
+  edges: [Edge],
+  a: fn(Edge) -> Int,
+  b: fn(Edge) -> Int,
+  c: fn(Edge) -> Int,
+  d: fn(Edge) -> Int,
+) {
+  require every edge in edges { a(edge) + b(edge) == c(edge) + d(edge) }
+  claim edges.sum(a) + edges.sum(b) == edges.sum(c) + edges.sum(d)
+}
+
+// 1 if a ray from the rectangle sweeps over the corner as it moves from the top down to `y`.
+spec fn passed(corner: Point, rect: Rect, y: Int) -> Int {
+  if corner.x < rect.left and rect.top < corner.y <= y { 1 } else { 0 }
+}
+
+proof fn crossings_alike(edge: Edge, rect: Rect, x: Int, y: Int) {
+  require never_touches(edge, rect), rect.left <= x <= rect.right, rect.top <= y <= rect.bottom
+  claim crossings(edge, x, y) + passed(edge.start, rect, y)
+    == crossings(edge, rect.left, rect.top) + passed(edge.end, rect, y)
+
+  apart_or_touching(edge, rect)
+  crossings_by_side(edge, x, y)
+  crossings_by_side(edge, rect.left, rect.top)
+  side_within(edge, rect, x, y)
+  side_within(edge, rect, rect.left, edge.start.y)
+  side_within(edge, rect, rect.left, edge.end.y)
+  side_level_with_ends(edge, rect.left)
+}
+
+proof fn crossings_by_side(edge: Edge, x: Int, y: Int) {
+  claim rises_left_of(edge.start, edge.end, x, y)
+    == (edge.end.y <= y < edge.start.y and side_of(edge, x, y) > 0)
+  claim rises_left_of(edge.end, edge.start, x, y)
+    == (edge.start.y <= y < edge.end.y and side_of(edge, x, y) < 0)
+  claim if edge.end.y <= y < edge.start.y and x > max(edge.start.x, edge.end.x) {
+    side_of(edge, x, y) > 0
+  }
+
+  claim if edge.end.y <= y < edge.start.y and x < min(edge.start.x, edge.end.x) {
+    side_of(edge, x, y) < 0
+  }
+
+  claim if edge.start.y <= y < edge.end.y and x > max(edge.start.x, edge.end.x) {
+    side_of(edge, x, y) < 0
+  }
+
+  claim if edge.start.y <= y < edge.end.y and x < min(edge.start.x, edge.end.x) {
+    side_of(edge, x, y) > 0
+  }
+}
+
+proof fn side_within(edge: Edge, rect: Rect, x: Int, y: Int) {
+  claim if rect.left <= x <= rect.right and rect.top <= y <= rect.bottom {
+    (a, b) = (side_of(edge, rect.left, rect.top), side_of(edge, rect.right, rect.top))
+    (c, d) = (side_of(edge, rect.left, rect.bottom), side_of(edge, rect.right, rect.bottom))
+    min(min(a, b), min(c, d)) <= side_of(edge, x, y) <= max(max(a, b), max(c, d))
+  }
+}
+
+proof fn side_level_with_ends(edge: Edge, x: Int) {
+  claim side_of(edge, x, edge.start.y).sign()
+    == (edge.start.y - edge.end.y).sign() * (x - edge.start.x).sign()
+  claim side_of(edge, x, edge.end.y).sign()
+    == (edge.start.y - edge.end.y).sign() * (x - edge.end.x).sign()
+}
