@@ -96,6 +96,17 @@ pub fn Rect.around(center: Point, half_width: Int, half_height: Int) -> Rect {
   }
 }
 
+// Splits the rectangle's points across its longer side. A single point can't be split.
+pub fn Rect.halves(self) -> (Rect, Rect) {
+  if @width() > @height() {
+    middle = @left + @width() / 2
+    (Rect { ..self, right: middle }, Rect { ..self, left: middle + 1 })
+  } else {
+    middle = @top + @height() / 2
+    (Rect { ..self, bottom: middle }, Rect { ..self, top: middle + 1 })
+  }
+}
+
 // In clockwise order.
 pub fn Rect.corners(self) -> [Point; 4] {
   [
@@ -116,6 +127,9 @@ pub fn ring_through(corners: [Point]) -> List<Edge> {
 
 pub fn bounds(edges: [Edge]) -> Rect {
   require edges.size > 0
+  claim every edge in edges {
+    outlines.is_in(edge.start, result) and outlines.is_in(edge.end, result)
+  }
 
   var all = edges[0].bounds()
   for edge in edges {

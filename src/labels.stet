@@ -1,12 +1,13 @@
 // Decides how large a problem is written in a shard, and where.
 import ./geometry { Point, Rect, Region }
+import ./outlines { Reach }
 import ./problems { Operands, Problem }
 import ./room
-import ./outlines
 
 // From about 12 points down to about 9, which a young child can still read.
 type FontSize = Int where 320 <= it <= 440
-const font_sizes: [FontSize; 4] = [440, 400, 360, 320]
+const smallest_font_size: FontSize = 320
+const font_sizes: [FontSize; 4] = [440, 400, 360, smallest_font_size]
 
 // These lengths are in hundredths of the font's size. Text is squeezed or spread to these widths,
 // whatever font the printer has.
@@ -40,11 +41,7 @@ fn Layout.width(self, left: Int, right: Int) -> Int {
 
 // In shards much smaller than this, few labels would fit.
 pub fn least_usual_area(largest: Operands) -> F64 {
-  smallest = Setting {
-    center: Point { x: 0, y: 0 },
-    layout: :row,
-    font_size: font_sizes[font_sizes.size - 1],
-  }
+  smallest = Setting { center: Point { x: 0, y: 0 }, layout: :row, font_size: smallest_font_size }
 
   box = smallest.box(largest.left, largest.right)
   F64(4 * box.width() * box.height())
@@ -55,18 +52,62 @@ pub data Setting { center: Point, layout: Layout, font_size: FontSize }
 
 // The space that a problem with these numbers takes, with its margin.
 pub fn Setting.box(self, left: Int, right: Int) -> Rect {
-  Rect.around(
-    @center,
-    @scaled(@layout.width(left, right) / 2 + margin),
-    @scaled(@layout.height / 2 + margin),
-  )
+  (across, down) = @layout.reach(@font_size, left, right)
+  Rect.around(@center, across, down)
+}
+
+fn Layout.reach(self, font_size: FontSize, left: Int, right: Int) -> (Reach, Reach) {
+  ((@width(left, right) / 2 + margin) * font_size / 100, (@height / 2 + margin) * font_size / 100)
 }
 
 pub fn Setting.scaled(self, hundredths: Int) -> Int { hundredths * @font_size / 100 }
 
-// Returns a setting at which any problem within `largest` fits in the region, or none if no room is
-// found. The largest print wins, and then a row.
+// There's no place, layout or size of print at which a problem with these numbers fits.
+pub spec fn lacks_room(region: Region, largest: Operands) -> Bool {
+  every setting: Setting {
+    not outlines.is_inside(setting.box(largest.left, largest.right), region)
+  }
+}
+
+// Returns a setting at which any problem within `largest` fits in the region, if there is one.
 pub fn find_setting(region: Region, largest: Operands) -> Setting? {
+  claim match result {
+    some(setting) => outlines.is_inside(setting.box(largest.left, largest.right), region)
+    none => lacks_room(region, largest)
+  }
+
+  roomy_setting(region, largest)
+    else tight_setting(region, largest, :row)
+    else tight_setting(region, largest, :column)
+}
+
+fn tight_setting(region: Region, largest: Operands, layout: Layout) -> Setting? {
+  claim match result {
+    some(setting) => outlines.is_inside(setting.box(largest.left, largest.right), region)
+    none => every setting: Setting {
+      if setting.layout == layout {
+        not outlines.is_inside(setting.box(largest.left, largest.right), region)
+      }
+    }
+  }
+
+  (across, down) = layout.reach(smallest_font_size, largest.left, largest.right)
+  prove every setting: Setting {
+    if setting.layout == layout
+        and outlines.is_inside(setting.box(largest.left, largest.right), region) {
+      outlines.is_inside(Rect.around(setting.center, across, down), region)
+    }
+  } by {
+    smallest_print_fits(setting, largest, region)
+  }
+
+  center = try outlines.find_place(region, across, down)
+  Setting { center, layout, font_size: smallest_font_size }
+}
+
+// Only tries the places that look roomiest, so it may miss a tight one. The largest print wins, and
+// then a row.
+pub fn roomy_setting(region: Region, largest: Operands) -> Setting? {
   claim if result is some(setting) {
     outlines.is_inside(setting.box(largest.left, largest.right), region)
   }
@@ -103,4 +144,19 @@ pub proof fn shorter_fits(label: Label, largest: Operands, region: Region) {
   require largest.cover(label.problem)
   require outlines.is_inside(label.setting.box(largest.left, largest.right), region)
   claim outlines.is_inside(label.box(), region)
+}
+
+proof fn smallest_print_fits(setting: Setting, largest: Operands, region: Region) {
+  require outlines.is_inside(setting.box(largest.left, largest.right), region)
+  claim outlines.is_inside(
+    Setting { ..setting, font_size: smallest_font_size }.box(largest.left, largest.right),
+    region,
+  )
+
+  smallest = Setting { ..setting, font_size: smallest_font_size }
+  outlines.smaller_fits(
+    smallest.box(largest.left, largest.right),
+    setting.box(largest.left, largest.right),
+    region,
+  )
 }

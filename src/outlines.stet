@@ -59,7 +59,27 @@ pub fn fits(rect: Rect, region: Region) -> Bool {
 
   center = rect.center()
   proof turns_alike(region.edges, rect, center)
-  region.has(center) and region.edges.all(edge => misses(edge, rect))
+  region.has(center) and all_miss(region.edges, rect)
+}
+
+pub fn is_outside(rect: Rect, region: Region) -> Bool {
+  proved require rect.left <= rect.right and rect.top <= rect.bottom
+  claim if result {
+    every point: Point {
+      if is_in(point, rect) { not encloses(region, point) }
+    }
+  }
+
+  center = rect.center()
+  proof turns_alike(region.edges, rect, center)
+  not region.has(center) and all_miss(region.edges, rect)
+}
+
+pub fn all_miss(edges: [Edge], rect: Rect) -> Bool {
+  proved require rect.left <= rect.right and rect.top <= rect.bottom
+  claim result == is_clear(rect, edges)
+
+  edges.all(edge => misses(edge, rect))
 }
 
 pub fn misses(edge: Edge, rect: Rect) -> Bool {
@@ -73,4 +93,56 @@ pub fn misses(edge: Edge, rect: Rect) -> Bool {
   proof apart_or_touching(edge, rect)
   corners = rect.corners()
   corners.all(corner => edge.side(corner) > 0) or corners.all(corner => edge.side(corner) < 0)
+}
+
+// Half of a box's width or height.
+pub type Reach = Int where 0 <= it <= 100_000
+
+// Returns a center at which the box fits in the region. It looks everywhere, and takes the first.
+pub fn find_place(region: Region, across: Reach, down: Reach) -> Point? {
+  claim match result {
+    some(center) => is_inside(Rect.around(center, across, down), region)
+    none => every center: Point { not is_inside(Rect.around(center, across, down), region) }
+  }
+
+  bounds = geometry.bounds(region.edges)
+  prove every center: Point {
+    if is_inside(Rect.around(center, across, down), region) { is_in(center, bounds) }
+  } by {
+    none_outside(region.edges, bounds, center)
+  }
+
+  find_place_among(bounds, region, across, down)
+}
+
+fn find_place_among(centers: Rect, region: Region, across: Reach, down: Reach) -> Point? {
+  proved require centers.left <= centers.right and centers.top <= centers.bottom
+  claim match result {
+    some(center) => is_inside(Rect.around(center, across, down), region)
+    none => every center: Point {
+      if is_in(center, centers) { not is_inside(Rect.around(center, across, down), region) }
+    }
+  }
+
+  // Every one of these boxes has this part, so an edge there rules them all out.
+  common = Rect {
+    left: centers.right - across,
+    top: centers.bottom - down,
+    right: centers.left + across,
+    bottom: centers.top + down,
+  }
+
+  if common.left <= common.right
+      and common.top <= common.bottom
+      and not all_miss(region.edges, common) {
+    return none
+  }
+
+  middle = centers.center()
+  if fits(Rect.around(middle, across, down), region) { return middle }
+  if centers.width() == 0 and centers.height() == 0 { return none }
+  if is_outside(centers, region) { return none }
+
+  (first, second) = centers.halves()
+  find_place_among(first, region, across, down) else find_place_among(second, region, across, down)
 }

@@ -3,12 +3,12 @@ import random
 import ./crayons { Crayon }
 import ./labels { Label }
 import ./legend { Legend }
+import ./outlines
 import ./page { Page, Paper }
 import ./picture { Picture }
 import ./problems { Kinds }
 import ./shards { Shard }
 import ./shatter
-import ./outlines
 
 pub type ShardCount = Int where it >= 1
 
@@ -28,7 +28,8 @@ pub data Worksheet { page: Page, legend: Legend, cells: List<Cell> }
 pub data NoRoom {}
 
 pub spec fn is_sound(cell: Cell, legend: Legend, kinds: Kinds) -> Bool {
-  label = cell.label else return true
+  label =
+    cell.label else return labels.lacks_room(cell.shard.region, problems.largest_operands(kinds))
   legend.selects(label.problem.answer, cell.shard.crayon)
     and outlines.is_inside(label.box(), cell.shard.region)
     and any kind in kinds { kind.allows(label.problem) }
@@ -49,7 +50,7 @@ pub fn make(picture: Picture, request: Request) -> Worksheet {
   pieces = shatter.shatter(
     framed,
     usual_area,
-    region => labels.find_setting(region, largest) is not none,
+    region => labels.roomy_setting(region, largest) is not none,
     edit rng,
   )
   label_shards(layout, pieces, request.kinds, edit rng)
@@ -63,7 +64,10 @@ fn label_shards(layout: Page, pieces: [Shard], kinds: Kinds, edit rng: random.Rn
   largest = problems.largest_operands(kinds)
   var cells = List<Cell>(), roomy = List<(Shard, labels.Setting)>()
   for shard in pieces {
-    invariant every cell in cells { cell.label is none }
+    invariant every cell in cells {
+      cell.label is none and labels.lacks_room(cell.shard.region, largest)
+    }
+
     invariant every each in roomy {
       outlines.is_inside(each.1.box(largest.left, largest.right), each.0.region)
     }

@@ -16,6 +16,13 @@ test "a speck comes filled, and its crayon stays out of the legend" {
   expect sheet.legend.bands.map(band => band.crayon.name).sorted() == ["red", "white"]
 }
 
+test "a shard doesn't come filled if a label just fits at one end of it" {
+  corridor = "1000,5000 9000,5000 9000,4990 10220,4990 10220,5370 1000,5370"
+  sheet = make_from("<polygon points='{corridor}' fill='red'/>", view: "0 0 19190 19190")
+  expect sheet.cells.filter(cell => cell.shard.crayon == :red).map(cell => cell.label is none)
+    == [false]
+}
+
 test "a picture that's too thin for any problem is refused" {
   expect make_from("", view: each("0 0 1000 1", "0 0 1 1000", "0 0 1e300 1e-300")) fails NoRoom {}
 }

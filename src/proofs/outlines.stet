@@ -159,3 +159,28 @@ proof fn side_level_with_ends(edge: Edge, x: Int) {
   claim side_of(edge, x, edge.end.y).sign()
     == (edge.start.y - edge.end.y).sign() * (x - edge.end.x).sign()
 }
+
+// Closed rings wind around no point outside their bounds.
+pub proof fn none_outside(edges: [Edge], bounds: Rect, point: Point) {
+  require geometry.is_closed(edges)
+  require every edge in edges { is_in(edge.start, bounds) and is_in(edge.end, bounds) }
+  claim is_in(point, bounds) or turns(edges, point) == 0
+
+  if is_in(point, bounds) { return }
+  if point.y < bounds.top or point.y > bounds.bottom {
+    prove every edge in edges { crossings(edge, point.x, point.y) == 0 }
+    return
+  }
+
+  // This line comes down to the point from above all the rings.
+  line = Rect { left: point.x, top: -1_000_001, right: point.x, bottom: point.y }
+  prove is_clear(line, edges)
+  turns_as_at_corner(edges, line, point)
+  prove every edge in edges { crossings(edge, line.left, line.top) == 0 }
+}
+
+pub proof fn smaller_fits(inner: Rect, outer: Rect, region: Region) {
+  require outer.left <= inner.left, inner.right <= outer.right
+  require outer.top <= inner.top, inner.bottom <= outer.bottom
+  claim if is_inside(outer, region) { is_inside(inner, region) }
+}
