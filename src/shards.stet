@@ -1,8 +1,11 @@
 // Shards, which are regions of one color, and how the small ones join their neighbors.
 import ./crayons { Crayon }
-import ./geometry { Edge, Region }
+import ./geometry { Edge, Rect, Region, mm }
+import ./outlines
 import ./picture { FramedPicture }
 import ./planar
+
+const hair = mm / 20
 
 pub data Shard { crayon: Crayon, region: Region }
 
@@ -23,12 +26,18 @@ pub fn colored(regions: [Region], picture: FramedPicture) -> List<Shard> {
   regions.map(region => Shard { crayon: crayon_of(region, picture), region })
 }
 
-// Rounding moves edges by a hair, so a single point near one could give the wrong color. Many
-// points vote instead.
+// Rounding moves edges by a hair, so a point near one could give the wrong color. Many points vote
+// instead, and those that are clear of the outline overrule the rest.
 fn crayon_of(region: Region, picture: FramedPicture) -> Crayon {
   stretches = region.stretches()
+  clear =
+    stretches.filter(line => outlines.fits(Rect.around(line.point_at(1, 2), hair, hair), region))
+  if not clear.is_empty() { return vote(clear, picture) }
 
-  // A region with no stretches is thinner than the line around it, so a color along it will do.
+  // The rows may have crossed only a hairline, and passed over the part that can be seen.
+  if outlines.find_place(region, hair, hair) is some(point) { return picture.crayon_at(point) }
+
+  // The region is thinner than the line around it, so a color along it will do.
   vote(if stretches.is_empty() { region.edges[..] } else { stretches[..] }, picture)
 }
 
@@ -36,10 +45,8 @@ fn crayon_of(region: Region, picture: FramedPicture) -> Crayon {
 fn vote(lines: [Edge], picture: FramedPicture) -> Crayon {
   var votes = Map<Crayon, F64>()
   for line in lines {
-    votes.get_or_insert(
-      picture.crayon_at(picture.within(line.point_at(1, 2))),
-      0.0,
-    ) += line.length()
+    middle = picture.within(line.point_at(1, 2))
+    votes.get_or_insert(picture.crayon_at(middle), 0.0) += line.length()
   }
 
   votes.entry_list().max_by(entry => entry.value)?.key else panic("a region has edges")

@@ -1,4 +1,3 @@
-import ./geometry { Rect }
 import ./sketch { at, line }
 import ./svg_reader
 

@@ -23,6 +23,17 @@ test "a shard doesn't come filled if a label just fits at one end of it" {
     == [false]
 }
 
+test "a thin line keeps its color when a hairline runs off from it" {
+  line = each(
+    "18000,1000 17999,9000 1000,9000 1000,9090 18000,9090 18000,9000",
+    "17000,1000 17999,9150 1000,9150 1000,9210 18000,9210 18000,9150",
+    "12000,1000 17999,9010 1000,9010 1000,9070 18000,9070 18000,9010",
+  )
+  sheet = make_from("<polygon points='{line}' fill='red'/>", view: "0 0 19190 19190")
+  red = sheet.cells.filter(cell => cell.shard.crayon == :red)
+  expect red.sum(cell => cell.shard.region.area()) >= 16_900.0 * 60.0
+}
+
 test "a picture that's too thin for any problem is refused" {
   expect make_from("", view: each("0 0 1000 1", "0 0 1 1000", "0 0 1e300 1e-300")) fails NoRoom {}
 }
