@@ -87,6 +87,19 @@ pub fn Rect.has(self, point: Point) -> Bool {
   @left <= point.x <= @right and @top <= point.y <= @bottom
 }
 
+pub fn Rect.overlaps(self, other: Rect) -> Bool {
+  @left <= other.right and other.left <= @right and @top <= other.bottom and other.top <= @bottom
+}
+
+pub fn Rect.grown(self, margin: Int) -> Rect {
+  Rect {
+    left: @left - margin,
+    top: @top - margin,
+    right: @right + margin,
+    bottom: @bottom + margin,
+  }
+}
+
 pub fn Rect.around(center: Point, half_width: Int, half_height: Int) -> Rect {
   Rect {
     left: center.x - half_width,

@@ -42,6 +42,12 @@ pub spec fn is_in(point: Point, rect: Rect) -> Bool {
   rect.left <= point.x <= rect.right and rect.top <= point.y <= rect.bottom
 }
 
+// `inner` has some points, and all of them are in `outer`.
+pub spec fn is_within(inner: Rect, outer: Rect) -> Bool {
+  outer.left <= inner.left <= inner.right <= outer.right
+    and outer.top <= inner.top <= inner.bottom <= outer.bottom
+}
+
 pub spec fn is_clear(rect: Rect, edges: [Edge]) -> Bool {
   every edge in edges { never_touches(edge, rect) }
 }
@@ -95,6 +101,17 @@ pub fn misses(edge: Edge, rect: Rect) -> Bool {
   corners.all(corner => edge.side(corner) > 0) or corners.all(corner => edge.side(corner) < 0)
 }
 
+pub fn bounds_of(region: Region) -> Rect {
+  claim result.left <= result.right and result.top <= result.bottom
+  claim every point: Point {
+    if encloses(region, point) { is_in(point, result) }
+  } by {
+    none_outside(region.edges, result, point)
+  }
+
+  geometry.bounds(region.edges)
+}
+
 // Half of a box's width or height.
 pub type Reach = Int where 0 <= it <= 100_000
 
@@ -105,13 +122,7 @@ pub fn find_place(region: Region, across: Reach, down: Reach) -> Point? {
     none => every center: Point { not is_inside(Rect.around(center, across, down), region) }
   }
 
-  bounds = geometry.bounds(region.edges)
-  prove every center: Point {
-    if is_inside(Rect.around(center, across, down), region) { is_in(center, bounds) }
-  } by {
-    none_outside(region.edges, bounds, center)
-  }
-
+  bounds = bounds_of(region)
   find_place_among(bounds, region, across, down)
 }
 
@@ -124,19 +135,7 @@ fn find_place_among(centers: Rect, region: Region, across: Reach, down: Reach) -
     }
   }
 
-  // Every one of these boxes has this part, so an edge there rules them all out.
-  common = Rect {
-    left: centers.right - across,
-    top: centers.bottom - down,
-    right: centers.left + across,
-    bottom: centers.top + down,
-  }
-
-  if common.left <= common.right
-      and common.top <= common.bottom
-      and not all_miss(region.edges, common) {
-    return none
-  }
+  if blocks_all(region.edges, centers, across, down) { return none }
 
   middle = centers.center()
   if fits(Rect.around(middle, across, down), region) { return middle }
@@ -145,4 +144,73 @@ fn find_place_among(centers: Rect, region: Region, across: Reach, down: Reach) -
 
   (first, second) = centers.halves()
   find_place_among(first, region, across, down) else find_place_among(second, region, across, down)
+}
+
+// Whether an edge touches the part that the boxes around all of these centers have in common.
+fn blocks_all(edges: [Edge], centers: Rect, across: Reach, down: Reach) -> Bool {
+  claim if result {
+    every center: Point {
+      if is_in(center, centers) { not is_clear(Rect.around(center, across, down), edges) }
+    }
+  }
+
+  common = Rect {
+    left: centers.right - across,
+    top: centers.bottom - down,
+    right: centers.left + across,
+    bottom: centers.top + down,
+  }
+
+  common.left <= common.right and common.top <= common.bottom and not all_miss(edges, common)
+}
+
+// Returns rectangles that keep `margin` away from the edges. Between them, they have each point of
+// the area that's more than `reach` from every edge.
+pub fn clearings(area: Rect, edges: [Edge], margin: Reach, reach: Reach) -> List<Rect> {
+  proved require area.left <= area.right and area.top <= area.bottom and margin <= reach
+  claim every rect in result { is_within(rect, area) and is_clear(rect, edges) }
+  claim every point: Point {
+    if is_in(point, area) and is_clear(Rect.around(point, reach, reach), edges) {
+      any rect in result { is_in(point, rect) }
+    }
+  }
+
+  wider = area.grown(margin)
+  near = edges.filter(edge => not misses(edge, wider))
+  prove every rect: Rect {
+    if is_within(rect, area) and is_clear(rect, near) { is_clear(rect, edges) }
+  } by {
+    clear_of_the_rest(rect, wider, edges, near)
+  }
+
+  prove every rect: Rect {
+    if is_clear(rect, edges) { is_clear(rect, near) }
+  }
+
+  if near.is_empty() { return [area] }
+  if blocks_all(near, area, reach, reach) { return [] }
+  if area.width() == 0 and area.height() == 0 { return [] }
+
+  (first, second) = area.halves()
+  prove is_within(first, area) and is_within(second, area)
+  prove every point: Point {
+    if is_in(point, area) { is_in(point, first) or is_in(point, second) }
+  }
+
+  left = clearings(first, near, margin, reach)
+  right = clearings(second, near, margin, reach)
+  prove every point: Point {
+    if is_in(point, area) and is_clear(Rect.around(point, reach, reach), edges) {
+      any rect in left + right { is_in(point, rect) }
+    }
+  } by {
+    prove is_clear(Rect.around(point, reach, reach), near)
+    if is_in(point, first) {
+      prove any rect in left { is_in(point, rect) }
+    } else {
+      prove any rect in right { is_in(point, rect) }
+    }
+  }
+
+  left + right
 }

@@ -2,6 +2,7 @@
 import vectors { Vec2 }
 import ./crayons { Crayon, Paint }
 import ./geometry { Edge, Point, Rect }
+import ./outlines
 
 pub type Spot = Vec2<F64>
 
@@ -15,6 +16,10 @@ pub data Shape { paint: Paint, fill_rule: FillRule, polygons: List<List<Spot>> }
 pub data Picture { aspect: F64, shapes: List<Shape> }
 
 type Layer { crayon: Crayon, fill_rule: FillRule, edges: List<Edge>, bounds: Rect }
+  where geometry.closes(edges)
+  claim every edge in @edges {
+    outlines.is_in(edge.start, @bounds) and outlines.is_in(edge.end, @bounds)
+  }
 
 pub type FramedPicture { pub readonly frame: Rect, layers: List<Layer> }
 
@@ -46,9 +51,66 @@ pub fn Picture.framed(self, frame: Rect) -> FramedPicture {
   FramedPicture { frame, layers }
 }
 
+// SVG's two fill rules.
+spec fn Layer.paints(self, point: Point) -> Bool {
+  turns = outlines.turns(@edges, point)
+  if @fill_rule == :evenodd { turns % 2 != 0 } else { turns != 0 }
+}
+
 // The color of the topmost shape at the point. Where there's none, the paper shows.
+pub spec fn FramedPicture.color_at(self, point: Point) -> Crayon {
+  @layers.filter(layer => layer.paints(point)).last()?.crayon else :white
+}
+
+// No shape's edge touches the rectangle, even under another shape.
+pub spec fn FramedPicture.is_plain(self, rect: Rect) -> Bool {
+  every layer in @layers { outlines.is_clear(rect, layer.edges) }
+}
+
+// Returns the crayon of a rectangle that no edge touches.
+pub fn FramedPicture.crayon_over(self, rect: Rect) -> Crayon {
+  proved require rect.left <= rect.right and rect.top <= rect.bottom and @is_plain(rect)
+  claim every point: Point {
+    if outlines.is_in(point, rect) { result == @color_at(point) }
+  }
+
+  center = rect.center()
+  prove every layer in @layers {
+    every point: Point {
+      if outlines.is_in(point, rect) { layer.paints(point) == layer.paints(center) }
+    }
+  } by {
+    outlines.turns_alike(layer.edges, rect, center)
+  }
+
+  @crayon_at(center)
+}
+
 pub fn FramedPicture.crayon_at(self, point: Point) -> Crayon {
+  claim result == @color_at(point)
+
   @layers.last_where(layer => layer.covers(point))?.crayon else :white
+}
+
+// Leaves out the shapes that are nowhere near the area.
+pub fn FramedPicture.near(self, area: Rect) -> FramedPicture {
+  claim every point: Point {
+    if outlines.is_in(point, area) { result.color_at(point) == @color_at(point) }
+  }
+
+  claim every rect: Rect {
+    if @is_plain(rect) { result.is_plain(rect) }
+  }
+
+  prove every layer in @layers {
+    every point: Point {
+      if outlines.is_in(point, area) and layer.paints(point) { layer.bounds.overlaps(area) }
+    }
+  } by {
+    outlines.none_outside(layer.edges, layer.bounds, point)
+  }
+
+  FramedPicture { frame: @frame, layers: @layers.filter(layer => layer.bounds.overlaps(area)) }
 }
 
 // Moves a point off the frame's left or bottom side, which no shape counts as covering.
@@ -58,10 +120,19 @@ pub fn FramedPicture.within(self, point: Point) -> Point {
 
 // The frame's sides and every shape's edges, even those that are covered up.
 pub fn FramedPicture.lines(self) -> List<Edge> {
-  geometry.ring_through(@frame.corners()) + @layers.flat_map(layer => layer.edges)
+  geometry.ring_through(@frame.corners()) + @shape_edges()
+}
+
+pub fn FramedPicture.shape_edges(self) -> List<Edge> {
+  claim every rect: Rect { outlines.is_clear(rect, result) == @is_plain(rect) }
+
+  @layers.flat_map(layer => layer.edges)
 }
 
 fn Layer.covers(self, point: Point) -> Bool {
+  claim result == @paints(point)
+
+  proof outlines.none_outside(@edges, @bounds, point)
   if not @bounds.has(point) { return false }
 
   turns = geometry.winding(@edges, point)

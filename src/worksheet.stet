@@ -1,5 +1,6 @@
 // Makes a worksheet from a picture: its shards, their problems, and the legend that links them.
 import random
+import ./audit
 import ./crayons { Crayon }
 import ./labels { Label }
 import ./legend { Legend }
@@ -40,6 +41,12 @@ pub fn make(picture: Picture, request: Request) -> Worksheet {
     every cell in result.cells { is_sound(cell, result.legend, request.kinds) }
   }
 
+  claim if succeeds {
+    every cell in result.cells {
+      audit.is_faithful(cell.shard, picture.framed(result.page.frame))
+    }
+  }
+
   var rng = random.new(request.seed)
   crayon_count = Set.of(picture.shapes.map(shape => shape.paint.crayon) + [Crayon.white]).size
   layout = page.lay_out(request.paper, picture.aspect, crayon_count)
@@ -53,12 +60,18 @@ pub fn make(picture: Picture, request: Request) -> Worksheet {
     region => labels.roomy_setting(region, largest) is not none,
     edit rng,
   )
+  if not audit.colors_match(pieces, framed) { panic("each shard has the picture's color") }
+
   label_shards(layout, pieces, request.kinds, edit rng)
 }
 
 fn label_shards(layout: Page, pieces: [Shard], kinds: Kinds, edit rng: random.Rng) -> Worksheet {
   claim if succeeds {
     every cell in result.cells { is_sound(cell, result.legend, kinds) }
+  }
+
+  claim if succeeds {
+    result.page == layout and every cell in result.cells { pieces.has(cell.shard) }
   }
 
   largest = problems.largest_operands(kinds)

@@ -184,3 +184,9 @@ pub proof fn smaller_fits(inner: Rect, outer: Rect, region: Region) {
   require outer.top <= inner.top, inner.bottom <= outer.bottom
   claim if is_inside(outer, region) { is_inside(inner, region) }
 }
+
+proof fn clear_of_the_rest(inner: Rect, outer: Rect, edges: [Edge], near: [Edge]) {
+  require is_within(inner, outer), is_clear(inner, near)
+  require every edge in edges { never_touches(edge, outer) or near.has(edge) }
+  claim is_clear(inner, edges)
+}
