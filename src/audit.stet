@@ -1,7 +1,7 @@
 // Checks the finished shards. Cutting rounds, votes and joins in ways that aren't proved, so these
 // checks run for every sheet, and what's proved is that they pass nothing wrong.
 import ./crayons { Crayon }
-import ./geometry { Point, Rect, mm }
+import ./geometry { Edge, Point, Rect, mm }
 import ./outlines
 import ./picture { FramedPicture }
 import ./shards { Shard }
@@ -89,5 +89,85 @@ fn agrees(shard: Shard, patches: [Patch]) -> Bool {
     patch => not patch.rect.overlaps(bounds)
       or patch.crayon == shard.crayon
       or outlines.is_outside(patch.rect, shard.region)
+  )
+}
+
+// Each point inside the frame's sides is in some shard.
+pub spec fn has_no_gaps(pieces: [Shard], frame: Rect) -> Bool {
+  every point: Point {
+    if frame.left < point.x < frame.right and frame.top < point.y < frame.bottom {
+      any shard in pieces { outlines.encloses(shard.region, point) }
+    }
+  }
+}
+
+// Every edge has a shard on both sides, apart from those that run once around the frame.
+pub fn fill_frame(pieces: [Shard], frame: Rect) -> Bool {
+  claim if result { has_no_gaps(pieces, frame) }
+
+  inside = frame.grown(-1)
+  if inside.left > inside.right or inside.top > inside.bottom { return true }
+
+  edges = pieces.flat_map(shard => shard.region.edges)
+  if not winds_once(edges, inside) { return false }
+
+  prove every point: Point {
+    if outlines.is_in(point, inside) {
+      any shard in pieces { outlines.encloses(shard.region, point) }
+    }
+  } by {
+    some_shard_winds(pieces, point)
+  }
+
+  true
+}
+
+fn winds_once(edges: [Edge], area: Rect) -> Bool {
+  proved require area.left <= area.right and area.top <= area.bottom
+  claim if result {
+    every point: Point {
+      if outlines.is_in(point, area) { outlines.turns(edges, point) == 1 }
+    }
+  }
+
+  rim = edges.filter(edge => outlines.misses(edge, area))
+  seams = edges.filter(edge => not outlines.misses(edge, area))
+  if seams.sorted() != seams.map(edge => edge.reversed()).sorted() { return false }
+  if not geometry.closes(rim) { return false }
+
+  prove rim == edges.filter(edge => outlines.never_touches(edge, area))
+  prove seams == edges.filter(edge => not outlines.never_touches(edge, area))
+  center = area.center()
+  proof outlines.turns_alike(rim, area, center)
+  prove every point: Point { outlines.turns(edges, point) == outlines.turns(rim, point) } by {
+    outlines.pairs_cancel(seams, point)
+    outlines.turns_split(edges, edge => outlines.never_touches(edge, area), point)
+  }
+
+  geometry.winding(rim, center) == 1
+}
+
+proof fn some_shard_winds(pieces: [Shard], point: Point) {
+  claim outlines.turns(pieces.flat_map(shard => shard.region.edges), point) == 0
+    or any shard in pieces { outlines.encloses(shard.region, point) }
+}
+
+// The shard shares no edge with one of its color.
+pub spec fn stands_alone(shard: Shard, pieces: [Shard]) -> Bool {
+  every other in pieces {
+    other.crayon != shard.crayon or every edge in shard.region.edges {
+      not other.region.edges.has(Edge { start: edge.end, end: edge.start })
+    }
+  }
+}
+
+pub fn stand_alone(filled: [Shard], pieces: [Shard]) -> Bool {
+  claim if result {
+    every shard in filled { stands_alone(shard, pieces) }
+  }
+
+  taken = Set.of(pieces.flat_map(shard => shard.region.edges.map(edge => (shard.crayon, edge))))
+  filled.all(
+    shard => shard.region.edges.all(edge => not taken.has((shard.crayon, edge.reversed())))
   )
 }

@@ -37,3 +37,25 @@ test "a lost speck is caught wherever it is, unless a shape covers it" (x: Place
   expect not colors_match([whole], framed("{cover}{speck}"))
   expect colors_match([whole], framed("{speck}{cover}"))
 }
+
+test "a gap or an overlap is caught, however thin" {
+  expect fill_frame(split_at(5000), frame)
+  expect not fill_frame(
+    [stripe(:red, 0, 5000), stripe(:white, each(4999, 5001), frame.right)],
+    frame,
+  )
+  expect not fill_frame([stripe(:red, 0, frame.right - 1)], frame)
+  expect not fill_frame(split_at(5000) + split_at(5000), frame)
+  expect not fill_frame([], frame)
+}
+
+test "a filled shard beside one of its own color is caught" {
+  pieces = [
+    stripe(:red, 0, 100),
+    stripe(:red, 100, 200),
+    stripe(:blue, 200, 300),
+    stripe(:red, 300, 400),
+  ]
+  expect stand_alone(pieces[2..], pieces)
+  expect not stand_alone([pieces[each(0, 1)], pieces[2]], pieces)
+}

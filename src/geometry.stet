@@ -16,6 +16,8 @@ pub Point is Ordered
 
 pub data Edge { start: Point, end: Point }
 
+pub Edge is Ordered
+
 // A rectangle, including its sides.
 pub data Rect { left: Int, top: Int, right: Int, bottom: Int }
 

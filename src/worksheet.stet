@@ -25,6 +25,8 @@ pub data Cell { shard: Shard, label: Label? }
 
 pub data Worksheet { page: Page, legend: Legend, cells: List<Cell> }
 
+pub fn Worksheet.shards(self) -> List<Shard> { @cells.map(cell => cell.shard) }
+
 // No shard has room for a problem.
 pub data NoRoom {}
 
@@ -47,6 +49,14 @@ pub fn make(picture: Picture, request: Request) -> Worksheet {
     }
   }
 
+  claim if succeeds { audit.has_no_gaps(result.shards(), result.page.frame) }
+
+  claim if succeeds {
+    every cell in result.cells {
+      cell.label is not none or audit.stands_alone(cell.shard, result.shards())
+    }
+  }
+
   var rng = random.new(request.seed)
   crayon_count = Set.of(picture.shapes.map(shape => shape.paint.crayon) + [Crayon.white]).size
   layout = page.lay_out(request.paper, picture.aspect, crayon_count)
@@ -60,9 +70,15 @@ pub fn make(picture: Picture, request: Request) -> Worksheet {
     region => labels.roomy_setting(region, largest) is not none,
     edit rng,
   )
-  if not audit.colors_match(pieces, framed) { panic("each shard has the picture's color") }
+  made = label_shards(layout, pieces, request.kinds, edit rng)
 
-  label_shards(layout, pieces, request.kinds, edit rng)
+  all = made.shards()
+  filled = made.cells.filter(cell => cell.label is none).map(cell => cell.shard)
+  if not audit.colors_match(all, framed) { panic("each shard has the picture's color") }
+  if not audit.fill_frame(all, layout.frame) { panic("the shards leave no gap") }
+  if not audit.stand_alone(filled, all) { panic("a shard with no room has joined its neighbors") }
+
+  made
 }
 
 fn label_shards(layout: Page, pieces: [Shard], kinds: Kinds, edit rng: random.Rng) -> Worksheet {
@@ -70,9 +86,7 @@ fn label_shards(layout: Page, pieces: [Shard], kinds: Kinds, edit rng: random.Rn
     every cell in result.cells { is_sound(cell, result.legend, kinds) }
   }
 
-  claim if succeeds {
-    result.page == layout and every cell in result.cells { pieces.has(cell.shard) }
-  }
+  claim if succeeds { result.page == layout }
 
   largest = problems.largest_operands(kinds)
   var cells = List<Cell>(), roomy = List<(Shard, labels.Setting)>()

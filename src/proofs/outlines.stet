@@ -190,3 +190,26 @@ proof fn clear_of_the_rest(inner: Rect, outer: Rect, edges: [Edge], near: [Edge]
   require every edge in edges { never_touches(edge, outer) or near.has(edge) }
   claim is_clear(inner, edges)
 }
+
+// Edges that are all there in both directions wind around nothing.
+pub proof fn pairs_cancel(edges: [Edge], point: Point) {
+  require is_permutation(edges, edges.map(edge => edge.reversed()))
+  claim turns(edges, point) == 0
+
+  permutation_sum(
+    edges,
+    edges.map(edge => edge.reversed()),
+    edge => crossings(edge, point.x, point.y),
+  )
+  prove every edge in edges {
+    crossings(edge.reversed(), point.x, point.y) == -crossings(edge, point.x, point.y)
+  }
+
+  prove edges.sum(edge => crossings(edge.reversed(), point.x, point.y)) == -turns(edges, point)
+}
+
+pub proof fn turns_split(edges: [Edge], is_chosen: fn(Edge) -> Bool, point: Point) {
+  claim turns(edges, point)
+    == turns(edges.filter(is_chosen), point)
+      + turns(edges.filter(edge => not is_chosen(edge)), point)
+}
