@@ -10,6 +10,13 @@ import ./svg_reader
 import ./svg_writer
 import ./worksheet { NoRoom, Request, Worksheet }
 
+// Nothing is saved over the file that the picture was read from, and files change in no other way.
+claim before io.save(target, _) {
+  any io.read_text(picture) returned _ { io.is_same_file(picture, target) returned false }
+}
+
+claim never uses files except [io.read_text, io.is_same_file, io.save]
+
 // Hides a picture in shards, and gives each a problem whose answer selects its crayon.
 data Options {
   picture: cli.File,  // an SVG file of colored polygons
