@@ -21,7 +21,12 @@ type Style {
   transform: Transform,
   fill: Paint? = crayons.black_paint,
   fill_rule: FillRule = :nonzero,
+  // Nothing inside an element that isn't drawn can be. But it can undo the next two.
   is_drawn: Bool = true,
+  is_hidden: Bool = false,
+  is_clear: Bool = false,
+  // What couldn't be read is only refused once it affects something that's seen.
+  fault: Unreadable? = none,
 }
 
 type Element { name: Text, style: Style }
@@ -49,10 +54,11 @@ fn Reader.start(edit self, tag: Tag) {
   }
 
   inherited = if @open.last() is some(parent) { parent.style } else { @start_picture(tag) }
-  var style = inherited
-  if never_drawn(tag.name) or is_hidden(tag) { style.is_drawn = false }
-  if style.is_drawn {
-    style = restyle(style, tag)
+  var style = copy inherited
+  style.read_visibility(tag)
+  style = restyle(style, tag) catch Unreadable(fault) { Style { ..style, fault } }
+  if style.is_drawn and not style.is_hidden and not style.is_clear {
+    if style.fault is some(fault) { fail fault }
     if tag.name != "g" and not @open.is_empty() { @add_shape(tag, style) }
   }
 
@@ -114,10 +120,25 @@ fn never_drawn(name: Str) -> Bool {
   name is "title" | "desc" | "metadata" | "defs" | "line" or name.contains(":")
 }
 
-fn is_hidden(tag: Tag) -> Bool {
-  property(tag, "display") == "none"
-    or property(tag, "visibility") == "hidden"
-    or ["opacity", "fill-opacity"].any(name => property(tag, name)?.to_float() == 0.0)
+fn Style.read_visibility(edit self, tag: Tag) {
+  if never_drawn(tag.name) or property(tag, "display")?.lower_ascii() == "none" {
+    @is_drawn = false
+  }
+
+  if property(tag, "opacity") is some(opacity) and is_zero(opacity) { @is_drawn = false }
+  if property(tag, "fill-opacity") is some(opacity) { @is_clear = is_zero(opacity) }
+  if property(tag, "visibility") is some(visibility) {
+    match visibility.lower_ascii() {
+      "hidden" | "collapse" => @is_hidden = true
+      "visible" => @is_hidden = false
+      else => {}
+    }
+  }
+}
+
+// As in CSS, an opacity may be a percentage, and one below zero counts as zero.
+fn is_zero(opacity: Str) -> Bool {
+  opacity.trim_suffix("%").to_float() is some(amount) and amount <= 0.0
 }
 
 fn restyle(inherited: Style, tag: Tag) -> Style {
@@ -134,7 +155,7 @@ fn restyle(inherited: Style, tag: Tag) -> Style {
 
   if property(tag, "fill") is some(fill) { style.fill = read_fill(fill) }
   if property(tag, "fill-rule") is some(rule) {
-    style.fill_rule = FillRule.from_name(rule)
+    style.fill_rule = FillRule.from_name(rule.lower_ascii())
       else fail Unreadable { reason: "\"{rule}\" isn't a fill rule" }
   }
 
@@ -142,7 +163,7 @@ fn restyle(inherited: Style, tag: Tag) -> Style {
 }
 
 fn read_fill(fill: Str) -> Paint? {
-  if fill == "none" { return none }
+  if fill.equals_no_case_ascii("none") { return none }
 
   paint = Paint.from_css(fill)
     else fail Unreadable { reason: "the fill \"{fill}\" isn't a plain color" }
@@ -151,15 +172,24 @@ fn read_fill(fill: Str) -> Paint? {
 
 // The style attribute wins over an attribute with the property's name.
 fn property(tag: Tag, name: Str) -> Text? {
-  style = without_comments(tag.get("style") else "")
-  var found = tag.get(name)
+  value = declared(tag, name) else (try tag.get(name)).trim()
+  if value.equals_no_case_ascii("inherit") { none } else { value }
+}
+
+// Returns the style attribute's last value for the property, or its last that's marked important.
+fn declared(tag: Tag, name: Str) -> Text? {
+  style = without_comments(try tag.get("style"))
+  var plain: Str? = none, important: Str? = none
   for declaration in style.split(';') {
-    (key, some(value)) = declaration.cut(':') else continue
-    if key.trim().equals_no_case_ascii(name) { found = value }
+    (key, some(rest)) = declaration.cut(':') else continue
+    if not key.trim().equals_no_case_ascii(name) { continue }
+
+    (value, mark) = rest.cut('!')
+    if mark is none { plain = value }
+    if mark?.trim().lower_ascii() == "important" { important = value }
   }
 
-  value = (try found).trim()
-  if value == "inherit" { none } else { value }
+  (try (important else plain)).trim()
 }
 
 // As in CSS, a comment counts as a space, and one that's left open runs to the end.

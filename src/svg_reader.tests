@@ -99,6 +99,45 @@ test "what SVG wouldn't fill is left out" {
   ) == ".... .... .... ...."
 }
 
+// In this test and the next, what's expected is what Chromium draws.
+test "a shape is hidden however that's written" {
+  expect styled(
+    each(
+      "display:NONE",
+      "display:none !important",
+      "display:none!IMPORTANT;display:inline",
+      "visibility:HIDDEN",
+      "visibility:collapse",
+      "opacity:0%",
+      "opacity:-1",
+      "fill-opacity:0%",
+      "fill:NONE",
+    )
+  ) == ".... .... .... ...."
+  expect styled(each("fill:red !important;fill:gray", "fill:red;opacity:1%;fill-rule:EVENODD"))
+    == "r... .... .... ...."
+}
+
+fn in_group(outer: Str, inner: Str) -> Text {
+  drawn("<g style='{outer}'><rect width='1' height='1' style='{inner}'/></g>")[..1]
+}
+
+test in_group {
+  "visibility:hidden", "visibility:visible"          => "b"
+  "visibility:hidden", "visibility:INHERIT"          => "."
+  "visibility:hidden;fill:red", "visibility:visible" => "r"
+  "fill-opacity:0", "fill-opacity:1"                 => "b"
+  "fill-opacity:0", ""                               => "."
+  "opacity:0", "opacity:1"                           => "."
+  "display:none", "display:inline"                   => "."
+}
+
+test "what can't be read is only refused if it's seen" {
+  expect in_group("visibility:hidden;mask:url(#a)", "fill:url(#b)") == "."
+  expect refusal(svg("<g visibility='hidden' mask='url(#a)'><rect visibility='visible'/></g>"))
+    == "2: mask isn't supported"
+}
+
 test "the fill rule decides whether a doubled loop is a hole" {
   loops = "points='0,0 4,0 4,4 0,4 0,0 1,1 3,1 3,3 1,3 1,1' fill='red'"
   expect drawn("<polygon {loops}/>").contains(" rrrr rrrr ")
