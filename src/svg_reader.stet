@@ -101,6 +101,12 @@ fn Reader.add_shape(edit self, tag: Tag, style: Style) {
   figure = Figure.from_name(tag.name)
     else fail Unreadable { reason: "<{tag.name}> isn't supported, so redraw it as polygons" }
   paint = style.fill else return
+  for name in ["x", "y", "width", "height", "cx", "cy", "r", "rx", "ry", "d"] {
+    if declared(tag, name) is not none {
+      fail Unreadable { reason: "{name} isn't supported in a style, so make it an attribute" }
+    }
+  }
+
   polygons = figure.polygons(tag).map(corners => corners.map(spot => style.transform.apply(spot)))
   if not polygons.all(corners => corners.all(is_near)) {
     fail Unreadable { reason: "<{tag.name}> reaches too far outside the picture" }
@@ -142,7 +148,7 @@ fn is_zero(opacity: Str) -> Bool {
 }
 
 fn restyle(inherited: Style, tag: Tag) -> Style {
-  for effect in ["clip-path", "mask"] {
+  for effect in ["clip-path", "mask", "translate", "rotate", "scale"] {
     if (property(tag, effect) else "none") != "none" {
       fail Unreadable { reason: "{effect} isn't supported" }
     }
@@ -150,7 +156,9 @@ fn restyle(inherited: Style, tag: Tag) -> Style {
 
   var style = inherited
   if property(tag, "transform") is some(text) and text != "none" {
-    style.transform = inherited.transform.after(svg_syntax.transform(text))
+    transform = svg_syntax.transform(text)
+    if transform != Transform.scale(1.0, 1.0) { refuse_other_origin(tag) }
+    style.transform = inherited.transform.after(transform)
   }
 
   if property(tag, "fill") is some(fill) { style.fill = read_fill(fill) }
@@ -160,6 +168,21 @@ fn restyle(inherited: Style, tag: Tag) -> Style {
   }
 
   style
+}
+
+// A transform is only read as working around (0, 0). That of <svg> works around its middle.
+fn refuse_other_origin(tag: Tag) {
+  if tag.name == "svg" {
+    fail Unreadable { reason: "<svg> can't have a transform, so put it on a <g>" }
+  }
+
+  if (property(tag, "transform-origin") else "0 0") is not "0 0" | "0px 0px" {
+    fail Unreadable { reason: "transform-origin isn't supported" }
+  }
+
+  if (declared(tag, "transform-box") else "view-box") != "view-box" {
+    fail Unreadable { reason: "transform-box isn't supported" }
+  }
 }
 
 fn read_fill(fill: Str) -> Paint? {

@@ -161,6 +161,7 @@ test moved {
   "scale(2)"                 => "bbbb bbbb .... ...."
   "rotate(90 2 2)"           => "...b ...b .... ...."
   "matrix(0 1 1 0 2 1)"      => ".... ..b. ..b. ...."
+  "translate(3) rotate(90)"  => "..b. ..b. .... ...."
   "skewX(63.4)"              => ".bb. .... .... ...."
   "skewY(63.4)"              => ".... b... .... .b.."
 }
@@ -188,4 +189,23 @@ test refusal {
   svg("<rect width='nan'/>")           => "2: \"nan\" isn't a plain number"
   svg("<polygon points='1 2 3'/>")     => "2: a number is missing"
   svg("<polygon points='1e300 0'/>")   => "2: <polygon> reaches too far outside the picture"
+}
+
+// A browser would draw these somewhere other than where their attributes say.
+test refusal {
+  svg("<g transform='scale(-1)' transform-origin='2 2'/>")        => "2: transform-origin isn't supported"
+  svg("<g transform='scale(2)' style='transform-box:fill-box'/>") => "2: transform-box isn't supported"
+  svg("<g style='translate:1px'/>")                               => "2: translate isn't supported"
+  svg("<rect style='width:1px'/>")                                => "2: width isn't supported in a style, so make it an attribute"
+  "<svg viewBox='0 0 4 4' transform='scale(-1 1)'/>"              => "1: <svg> can't have a transform, so put it on a <g>"
+}
+
+test "an origin that changes nothing is accepted" {
+  expect refusal(
+    each(
+      svg("<g transform-origin='2 2'/>"),
+      svg("<g transform='scale(2)' transform-origin='0 0'/>"),
+      "<svg viewBox='0 0 4 4' transform='rotate(0)'/>",
+    )
+  ) == "accepted"
 }
