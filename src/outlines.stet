@@ -68,6 +68,7 @@ pub fn fits(rect: Rect, region: Region) -> Bool {
   region.has(center) and all_miss(region.edges, rect)
 }
 
+// Whether the rectangle is wholly outside the region, and doesn't touch it.
 pub fn is_outside(rect: Rect, region: Region) -> Bool {
   proved require rect.left <= rect.right and rect.top <= rect.bottom
   claim if result {
@@ -122,8 +123,7 @@ pub fn find_place(region: Region, across: Reach, down: Reach) -> Point? {
     none => every center: Point { not is_inside(Rect.around(center, across, down), region) }
   }
 
-  bounds = bounds_of(region)
-  find_place_among(bounds, region, across, down)
+  find_place_among(bounds_of(region), region, across, down)
 }
 
 fn find_place_among(centers: Rect, region: Region, across: Reach, down: Reach) -> Point? {
@@ -192,25 +192,22 @@ pub fn clearings(area: Rect, edges: [Edge], margin: Reach, reach: Reach) -> List
   if area.width() == 0 and area.height() == 0 { return [] }
 
   (first, second) = area.halves()
-  prove is_within(first, area) and is_within(second, area)
-  prove every point: Point {
-    if is_in(point, area) { is_in(point, first) or is_in(point, second) }
-  }
+  in_first = clearings(first, near, margin, reach)
+  in_second = clearings(second, near, margin, reach)
 
-  left = clearings(first, near, margin, reach)
-  right = clearings(second, near, margin, reach)
+  // A point is in one half or the other. Without this step, the proof takes a long search.
   prove every point: Point {
     if is_in(point, area) and is_clear(Rect.around(point, reach, reach), edges) {
-      any rect in left + right { is_in(point, rect) }
+      any rect in in_first + in_second { is_in(point, rect) }
     }
   } by {
     prove is_clear(Rect.around(point, reach, reach), near)
     if is_in(point, first) {
-      prove any rect in left { is_in(point, rect) }
+      prove any rect in in_first { is_in(point, rect) }
     } else {
-      prove any rect in right { is_in(point, rect) }
+      prove any rect in in_second { is_in(point, rect) }
     }
   }
 
-  left + right
+  in_first + in_second
 }

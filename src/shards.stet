@@ -5,6 +5,7 @@ import ./outlines
 import ./picture { FramedPicture }
 import ./planar
 
+// Rounding seldom moves an edge this far.
 const hair = mm / 20
 
 pub data Shard { crayon: Crayon, region: Region }

@@ -110,6 +110,7 @@ fn label_shards(layout: Page, pieces: [Shard], kinds: Kinds, edit rng: random.Rn
 
   dealt = legend.deal(roomy.map(each => each.0.crayon), kinds, edit rng)
   for i, (shard, setting) in roomy {
+    // The filled cells are sound whatever the legend is, and each label keeps them all so.
     invariant every cell in cells { is_sound(cell, dealt.legend, kinds) }
 
     label = Label { problem: dealt.problems[i], setting }

@@ -1,3 +1,4 @@
+// Why a few exact tests at corners and centers settle what holds for every point.
 part of outlines
 
 spec fn side_of(edge: Edge, x: Int, y: Int) -> Int {
@@ -27,17 +28,13 @@ proof fn apart_or_touching(edge: Edge, rect: Rect) {
   (dy, near_y, far_y) = ahead(edge.start.y, edge.end.y, rect.top, rect.bottom)
   mul_monotonic(near_x, far_x, dy)
   mul_monotonic(near_y, far_y, dx)
-  prove near_x * dy <= far_y * dx and near_y * dx <= far_x * dy by {
-    cases edge.start.x <= edge.end.x
-    cases edge.start.y <= edge.end.y
-  }
+  prove near_x * dy <= far_y * dx and near_y * dx <= far_x * dy
 
   if near_x <= 0 and near_y <= 0 {
     prove is_in_at(edge, rect, 0, 1)
   } else if near_x > 0 and near_x * dy >= near_y * dx {
     prove is_in_at(edge, rect, near_x, dx)
   } else {
-    prove near_y > 0 and near_y * dx >= near_x * dy
     prove is_in_at(edge, rect, near_y, dy)
   }
 }
@@ -59,7 +56,6 @@ pub proof fn turns_alike(edges: [Edge], rect: Rect, point: Point) {
     if is_clear(rect, edges) and is_in(other, rect) { turns(edges, other) == turns(edges, point) }
   } by {
     turns_as_at_corner(edges, rect, other)
-    turns_as_at_corner(edges, rect, point)
   }
 }
 
@@ -120,9 +116,9 @@ proof fn crossings_alike(edge: Edge, rect: Rect, x: Int, y: Int) {
   side_within(edge, rect, x, y)
   side_within(edge, rect, rect.left, edge.start.y)
   side_within(edge, rect, rect.left, edge.end.y)
-  side_level_with_ends(edge, rect.left)
 }
 
+// A ray crosses an edge that's level with the point if the point is on the edge's far side.
 proof fn crossings_by_side(edge: Edge, x: Int, y: Int) {
   claim rises_left_of(edge.start, edge.end, x, y)
     == (edge.end.y <= y < edge.start.y and side_of(edge, x, y) > 0)
@@ -145,19 +141,13 @@ proof fn crossings_by_side(edge: Edge, x: Int, y: Int) {
   }
 }
 
+// No point of a rectangle is farther to one side of a line than its corners are.
 proof fn side_within(edge: Edge, rect: Rect, x: Int, y: Int) {
   claim if rect.left <= x <= rect.right and rect.top <= y <= rect.bottom {
     (a, b) = (side_of(edge, rect.left, rect.top), side_of(edge, rect.right, rect.top))
     (c, d) = (side_of(edge, rect.left, rect.bottom), side_of(edge, rect.right, rect.bottom))
     min(min(a, b), min(c, d)) <= side_of(edge, x, y) <= max(max(a, b), max(c, d))
   }
-}
-
-proof fn side_level_with_ends(edge: Edge, x: Int) {
-  claim side_of(edge, x, edge.start.y).sign()
-    == (edge.start.y - edge.end.y).sign() * (x - edge.start.x).sign()
-  claim side_of(edge, x, edge.end.y).sign()
-    == (edge.start.y - edge.end.y).sign() * (x - edge.end.x).sign()
 }
 
 // Closed rings wind around no point outside their bounds.
@@ -167,16 +157,11 @@ pub proof fn none_outside(edges: [Edge], bounds: Rect, point: Point) {
   claim is_in(point, bounds) or turns(edges, point) == 0
 
   if is_in(point, bounds) { return }
-  if point.y < bounds.top or point.y > bounds.bottom {
-    prove every edge in edges { crossings(edge, point.x, point.y) == 0 }
-    return
-  }
+  if point.y < bounds.top or point.y > bounds.bottom { return }
 
   // This line comes down to the point from above all the rings.
   line = Rect { left: point.x, top: -1_000_001, right: point.x, bottom: point.y }
-  prove is_clear(line, edges)
   turns_as_at_corner(edges, line, point)
-  prove every edge in edges { crossings(edge, line.left, line.top) == 0 }
 }
 
 pub proof fn smaller_fits(inner: Rect, outer: Rect, region: Region) {
@@ -196,11 +181,6 @@ pub proof fn pairs_cancel(edges: [Edge], point: Point) {
   require is_permutation(edges, edges.map(edge => edge.reversed()))
   claim turns(edges, point) == 0
 
-  permutation_sum(
-    edges,
-    edges.map(edge => edge.reversed()),
-    edge => crossings(edge, point.x, point.y),
-  )
   prove every edge in edges {
     crossings(edge.reversed(), point.x, point.y) == -crossings(edge, point.x, point.y)
   }
