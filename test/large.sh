@@ -42,3 +42,13 @@ awk 'BEGIN {
     print "\"/>"
   }
 }' | expect_sheet
+
+# A fan of 500 hairlines, which rounding crowds together. The checks of the shards mustn't mistake
+# that for a wrong color or a gap.
+awk 'BEGIN {
+  split("red blue yellow green", colors)
+  for (i = 0; i < 500; i++) {
+    printf "<polygon fill=\"%s\" points=\"3,7 110,%.3f 110,%.3f\"/>\n", colors[1 + i % 4],
+      40 + i * 0.011, 40 + (i + 1) * 0.011
+  }
+}' | expect_sheet
