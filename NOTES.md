@@ -15,7 +15,7 @@ None.
 9. A strongly colored part is never colored black, gray or white.
 
 ## Other rules
-- The legend's ranges run from the lowest answer to the highest with no gaps. A crayon that has more shards tends to get more answers, and one that's only in filled shards isn't listed.
+- The legend's ranges run from the lowest answer to the highest with no gaps. Each crayon has one range. A crayon that has more shards tends to get more answers, and one that's only in filled shards isn't listed.
 - A problem only repeats once the others that were drawn for its crayon are used. No problem has a zero in place of a number.
 - If the problems have fewer different answers than the picture has crayons, no sheet is made. Nor is one made for a picture with no filled shapes, or with no room for any problem.
 - Every shard needs room for the longest problem of the chosen kinds. It's printed at about 9 to 12 points, on one line, or as a column where that allows larger print.
@@ -24,5 +24,8 @@ None.
 - Where no shape covers the picture, it's white. White shards get problems too, and the legend says "leave white".
 - The teacher is told when several colors become one crayon.
 - A circle or an ellipse becomes a polygon with 12 sides, a rectangle's rounded corners become square, and a partly transparent shape becomes solid. What's outside the `viewBox` is cut off.
+- A shape that `display`, `visibility` or an opacity of zero hides in a browser is left out, and isn't refused for anything that it uses.
+- A transform on `<svg>` itself is refused, unless it changes nothing.
+- A patch of color under about a tenth of a millimeter wide may get a neighbor's crayon.
 - The page turns sideways if that makes the picture larger.
 - The sheet's legend shows each crayon in color, and names it for a photocopy. The key shows each shard's answer in place of its problem.

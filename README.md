@@ -20,7 +20,7 @@ It saves the uncolored sheet.svg and the colored key.svg, replacing any that are
 The default is `add,subtract`, in about 80 shards. The exit code is 1 if no sheet can be made from the picture, 2 for a wrong command or a file that can't be read, and 3 if saving failed.
 
 ## Pictures
-A picture is an SVG file with a `viewBox`, like those in pictures/. It may have `polygon`, `polyline`, `rect`, `circle`, `ellipse`, and `path` with straight lines, in groups and with transforms. Each needs a plain `fill`, which becomes one of 21 crayons. Strokes are ignored, and curves, text, gradients and style sheets are refused. Large, angular shapes on a colored background hide best. A detail narrower than about a centimeter comes already filled.
+A picture is an SVG file with a `viewBox`, like those in pictures/. It may have `polygon`, `polyline`, `rect`, `circle`, `ellipse`, and `path` with straight lines, in groups and with transforms. Each needs a plain `fill`, which becomes one of 21 crayons. Strokes are ignored, and curves, text, gradients and style sheets are refused. So is a shape that's moved or sized by CSS, as with `transform-origin`. Large, angular shapes on a colored background hide best. A detail narrower than about a centimeter comes already filled.
 
 ## Colors
 A color's spread is the largest of its red, green and blue values, from 0 to 255, less the smallest. The rule is the same however the color is written.
@@ -31,20 +31,34 @@ A color's spread is the largest of its red, green and blue values, from 0 to 255
 To be sure of a crayon, use its name, such as `brown` or `lightblue`. CSS has no `peach`, so write `peachpuff` for that one.
 
 ## What's proved
-A gray fill gets black, gray or white by the rule above, and a strong one never gets any of those. Finding a shape's fill in the file, and giving its crayon to the shape's shards, are only tested.
+A gray fill gets black, gray or white by the rule above, and a strong one never gets any of those.
+
+The program only saves a file after finding that it isn't the picture that was read, and it changes files in no other way.
 
 These hold for every worksheet that's made, before it's written as SVG.
-- Each problem's answer is in exactly one range of the legend, and that range's crayon is its shard's.
+- Each problem's answer is in exactly one range of the legend, and that range's crayon is its shard's. The legend lists no other crayons.
 - Each answer is right, and is a whole number above zero. Each problem is of a kind that was asked for, within its limit.
-- The box that's set aside for a label has its center in the shard, and no point of the shard's outline is in the box.
-- A file is only saved after a check has found that it isn't the picture.
+- All of the box that's set aside for a label is in its shard, and no point of the shard's outline is in the box.
+- A shard only comes filled if the box for the largest numbers that may come up fits nowhere in it, as a row or a column, in any size of print that's used.
+
+Here and below, points and places are a hundredth of a millimeter apart.
+
+## What's checked for every sheet
+The program checks these as it runs. If one failed, it would stop with exit code 101 and save nothing. It's proved that no worksheet skips a check, and that one that passes keeps the rule.
+- A shard's crayon is that of the picture's topmost shape at each of its points, or white where there's no shape. That leaves out points within half a millimeter, across and down, of a shape's edge, even a covered one. So it says nothing about a detail under a millimeter wide. The picture here is the shapes as they were read, cropped and fitted to the page.
+- The shards leave no gap in the picture's frame, and each one's outline is closed.
+- A filled shard shares no edge with a shard of its color.
+- The legend's ranges have no gaps or overlaps, none is empty, and no crayon has two.
 
 ## What's only tested
-Tests read the printed SVG back with their own geometry and arithmetic, and work the sheet as a child would, for generated drawings too. They cover:
-- that a shard's crayon is the picture's color there, and that the shards leave no gap or overlap
-- that the printed problems, ranges and key match the worksheet, and that the text stays in its shard
-- that room for a label is found, and that a shard only comes filled if it has no neighbor of its color
+Tests read the printed SVG back with their own geometry and arithmetic, and work the sheet as a child would. They do that for generated drawings too, with polygons, paths, rectangles and ellipses, every crayon, kind of problem and paper, both fill rules, and views from tall to wide. Those and other tests cover:
+- that a sheet is made at all, and passes the checks above
+- that shapes, their fills and options are read correctly, and that the shapes are fitted to the page
+- that a shard's crayon is right to within a tenth of a millimeter of an edge, at the spots that are tried
+- that the shards don't overlap or reach outside the frame, and so that no other shard's line runs through a label
+- that the printed problems, ranges and key match the worksheet, that the text stays in its shard, and that labels fit in shards of the expected sizes
+- that each name in the legend matches its swatch, for all 21 crayons
 - that a color that isn't a gray gets the nearest crayon that the rule allows, and that a crayon's name means that crayon
-- that shards are alike in size, and that pictures and options are read correctly
+- that shards are alike in size
 
-How well the subject hides was judged by eye.
+How well the subject hides, and that each swatch looks like its name, were judged by eye.
