@@ -60,7 +60,13 @@ pub fn deal(wanted: [Crayon], kinds: Kinds, edit rng: random.Rng) -> Deal {
   // The class isn't asked for a crayon that no problem needs.
   claim if succeeds { result.legend.only_lists(wanted) }
 
-  sample = draw_sample(kinds, edit rng)
+  var sample = draw_sample(kinds, sample_size, edit rng)
+
+  // A sample can miss a rare answer, such as 2 among the sums to 22, when every answer is needed.
+  if Set.of(sample.map(problem => problem.answer)).size < Set.of(wanted).size {
+    sample = draw_sample(kinds, 20 * sample_size, edit rng)
+  }
+
   legend = choose_legend(sample, wanted, edit rng)
   var problems = List<Problem>(), uses = Map<Problem, Int>()
   for crayon in wanted {
@@ -72,13 +78,13 @@ pub fn deal(wanted: [Crayon], kinds: Kinds, edit rng: random.Rng) -> Deal {
   Deal { legend, problems }
 }
 
-fn draw_sample(kinds: Kinds, edit rng: random.Rng) -> List<Problem> {
+fn draw_sample(kinds: Kinds, size: Int, edit rng: random.Rng) -> List<Problem> {
   claim every problem in result {
     any kind in kinds { kind.allows(problem) }
   }
 
   var sample = List<Problem>()
-  for _ in 0..sample_size * kinds.size { sample.push(kinds[rng.below(kinds.size)].draw(edit rng)) }
+  for _ in 0..size * kinds.size { sample.push(kinds[rng.below(kinds.size)].draw(edit rng)) }
   sample
 }
 
