@@ -34,6 +34,17 @@ test "a thin line keeps its color when a hairline runs off from it" {
   expect red.sum(cell => cell.shard.region.area()) >= 16_900.0 * 60.0
 }
 
+test "tiles that are a hair apart keep their colors" {
+  tiles = List.filled_by(144, i => {
+    (column, row) = (i / 12, i % 12)
+    fill = if (column + row) % 4 == 0 { "blue" } else { "red" }
+    "<rect x='{column * 1599}' y='{row * 1599}' width='1598' height='1598' fill='{fill}'/>"
+  })
+
+  sheet = make_from(tiles.join(""), view: "0 0 19190 19190")
+  expect sheet.legend.bands.map(band => band.crayon.name).sorted() == ["blue", "red"]
+}
+
 test "a picture that's too thin for any problem is refused" {
   expect make_from("", view: each("0 0 1000 1", "0 0 1 1000", "0 0 1e300 1e-300")) fails NoRoom {}
 }
