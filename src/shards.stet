@@ -1,6 +1,6 @@
 // Shards, which are regions of one color, and how the small ones join their neighbors.
 import ./crayons { Crayon }
-import ./geometry { Edge, Rect, Region, mm }
+import ./geometry { Edge, Point, Rect, Region, mm }
 import ./outlines
 import ./picture { FramedPicture }
 import ./planar
@@ -27,9 +27,20 @@ pub fn colored(regions: [Region], picture: FramedPicture) -> List<Shard> {
   regions.map(region => Shard { crayon: crayon_of(region, picture), region })
 }
 
+// The point is in the region, and over a hair away from its outline and from every shape's edge.
+spec fn is_safe_sample(point: Point, region: Region, picture: FramedPicture) -> Bool {
+  outlines.is_inside(Rect.around(point, 5, 5), region)
+    and picture.is_plain(Rect.around(point, 5, 5))
+}
+
 // Rounding moves edges by a hair, so a point near one could give the wrong color. Many points vote
 // instead, and those that are clear of the outline overrule the rest.
 fn crayon_of(region: Region, picture: FramedPicture) -> Crayon {
+  // A hairline never decides the color of a region that has more than hairlines in it.
+  claim (every point: Point { not is_safe_sample(point, region, picture) }) or any point: Point {
+    is_safe_sample(point, region, picture) and picture.color_at(point) == result
+  }
+
   stretches = region.stretches()
   clear =
     stretches.filter(line => outlines.fits(Rect.around(line.point_at(1, 2), hair, hair), region))

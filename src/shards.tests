@@ -1,4 +1,5 @@
-import ./sketch { at, line }
+import random
+import ./sketch { at, line, rectangle }
 import ./svg_reader
 
 // A unit of the picture is 100 on the page.
@@ -44,6 +45,29 @@ test "shards that only share a corner don't join" {
 test "a hairline through the middle of a shard doesn't decide its color" {
   picture = framed("<polygon points='5,1 5,5 5.01,9' fill='red'/>")
   expect cut(picture, []).max_by(shard => shard.region.area())?.crayon == :white
+}
+
+type Spacing = Int where 20 <= it <= 500
+type Thickness = Int where 1 <= it <= 3
+
+test "a grid of hairlines never decides a shard's color, however fine it is" (
+  spacing: Spacing,
+  thickness: Thickness,
+  seed: Int,
+) {
+  var rng = random.new(seed), body = "<rect width='10' height='10' fill='red'/>"
+  width = F64(thickness) / 100.0
+  for place in 500 % spacing..1000 by spacing {
+    start = F64(place - 1) / 100.0
+    body.add("<rect x='{start}' width='{width}' height='10' fill='blue'/>")
+    body.add("<rect y='{start}' width='10' height='{width}' fill='blue'/>")
+  }
+
+  // One shard has a hairline along its middle, and the other is anywhere.
+  (left, top) = (rng.between(0, 450), rng.between(0, 450))
+  (right, bottom) =
+    each((1000 - left, 1000 - top), (rng.between(550, 1000), rng.between(550, 1000)))
+  expect crayon_of(Region { edges: rectangle(left, top, right, bottom) }, framed(body)) == :red
 }
 
 test "a hairline at the frame has the picture's color, and not the paper's" {
