@@ -101,7 +101,7 @@ fn tight_setting(region: Region, largest: Operands, layout: Layout) -> Setting? 
     smallest_print_fits(setting, largest, region)
   }
 
-  center = try outlines.find_place(region, across, down)
+  center = try outlines.find_place(region, [], across, down)
   Setting { center, layout, font_size: smallest_font_size }
 }
 

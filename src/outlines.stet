@@ -116,34 +116,52 @@ pub fn bounds_of(region: Region) -> Rect {
 // Half of a box's width or height.
 pub type Reach = Int where 0 <= it <= 100_000
 
-// Returns a center at which the box fits in the region. It looks everywhere, and takes the first.
-pub fn find_place(region: Region, across: Reach, down: Reach) -> Point? {
-  claim match result {
-    some(center) => is_inside(Rect.around(center, across, down), region)
-    none => every center: Point { not is_inside(Rect.around(center, across, down), region) }
-  }
-
-  find_place_among(bounds_of(region), region, across, down)
+// The rectangle is in the region, and none of the obstacles touches it.
+pub spec fn is_free(rect: Rect, region: Region, obstacles: [Edge]) -> Bool {
+  is_inside(rect, region) and is_clear(rect, obstacles)
 }
 
-fn find_place_among(centers: Rect, region: Region, across: Reach, down: Reach) -> Point? {
+// Returns a center at which the box is free. It looks everywhere, and takes the first.
+pub fn find_place(region: Region, obstacles: [Edge], across: Reach, down: Reach) -> Point? {
+  claim match result {
+    some(center) => is_free(Rect.around(center, across, down), region, obstacles)
+    none => every center: Point {
+      not is_free(Rect.around(center, across, down), region, obstacles)
+    }
+  }
+
+  find_place_among(bounds_of(region), region, obstacles, across, down)
+}
+
+fn find_place_among(
+  centers: Rect,
+  region: Region,
+  obstacles: [Edge],
+  across: Reach,
+  down: Reach,
+) -> Point? {
   proved require centers.left <= centers.right and centers.top <= centers.bottom
   claim match result {
-    some(center) => is_inside(Rect.around(center, across, down), region)
+    some(center) => is_free(Rect.around(center, across, down), region, obstacles)
     none => every center: Point {
-      if is_in(center, centers) { not is_inside(Rect.around(center, across, down), region) }
+      if is_in(center, centers) {
+        not is_free(Rect.around(center, across, down), region, obstacles)
+      }
     }
   }
 
   if blocks_all(region.edges, centers, across, down) { return none }
 
   middle = centers.center()
-  if fits(Rect.around(middle, across, down), region) { return middle }
+  box = Rect.around(middle, across, down)
+  if fits(box, region) and all_miss(obstacles, box) { return middle }
   if centers.width() == 0 and centers.height() == 0 { return none }
   if is_outside(centers, region) { return none }
+  if blocks_all(obstacles, centers, across, down) { return none }
 
   (first, second) = centers.halves()
-  find_place_among(first, region, across, down) else find_place_among(second, region, across, down)
+  find_place_among(first, region, obstacles, across, down)
+    else find_place_among(second, region, obstacles, across, down)
 }
 
 // Whether an edge touches the part that the boxes around all of these centers have in common.

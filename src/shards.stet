@@ -33,23 +33,25 @@ spec fn is_safe_sample(point: Point, region: Region, picture: FramedPicture) -> 
     and picture.is_plain(Rect.around(point, 5, 5))
 }
 
-// Rounding moves edges by a hair, so a point near one could give the wrong color. Many points vote
-// instead, and those that are clear of the outline overrule the rest.
+// Rounding moves edges by a hair, and may leave a hairline out of the borders, so a point near
+// either kind of line could give the wrong color.
 fn crayon_of(region: Region, picture: FramedPicture) -> Crayon {
   // A hairline never decides the color of a region that has more than hairlines in it.
   claim (every point: Point { not is_safe_sample(point, region, picture) }) or any point: Point {
     is_safe_sample(point, region, picture) and picture.color_at(point) == result
   }
 
+  // The first search is quicker at ruling out a hairline that has many others beside it.
+  if outlines.find_place(region, [], hair, hair) is not none {
+    nearby = picture.near(outlines.bounds_of(region).grown(hair))
+    if outlines.find_place(region, nearby.shape_edges(), hair, hair) is some(point) {
+      return picture.crayon_at(point)
+    }
+  }
+
+  // The region, or each patch of color in it, is thinner than the line around it. So a color along
+  // it will do.
   stretches = region.stretches()
-  clear =
-    stretches.filter(line => outlines.fits(Rect.around(line.point_at(1, 2), hair, hair), region))
-  if not clear.is_empty() { return vote(clear, picture) }
-
-  // The rows may have crossed only a hairline, and passed over the part that can be seen.
-  if outlines.find_place(region, hair, hair) is some(point) { return picture.crayon_at(point) }
-
-  // The region is thinner than the line around it, so a color along it will do.
   vote(if stretches.is_empty() { region.edges[..] } else { stretches[..] }, picture)
 }
 
