@@ -141,6 +141,7 @@ fn find_place_among(
   down: Reach,
 ) -> Point? {
   proved require centers.left <= centers.right and centers.top <= centers.bottom
+  claim if result is some(center) { is_in(center, centers) }
   claim match result {
     some(center) => is_free(Rect.around(center, across, down), region, obstacles)
     none => every center: Point {
@@ -159,9 +160,22 @@ fn find_place_among(
   if is_outside(centers, region) { return none }
   if blocks_all(obstacles, centers, across, down) { return none }
 
+  wider = centers.grown(max(across, down))
+  near = obstacles.filter(edge => not misses(edge, wider))
+  prove every center: Point {
+    if is_in(center, centers) {
+      is_clear(Rect.around(center, across, down), near)
+        == is_clear(Rect.around(center, across, down), obstacles)
+    }
+  } by {
+    if is_clear(Rect.around(center, across, down), near) {
+      clear_of_the_rest(Rect.around(center, across, down), wider, obstacles, near)
+    }
+  }
+
   (first, second) = centers.halves()
-  find_place_among(first, region, obstacles, across, down)
-    else find_place_among(second, region, obstacles, across, down)
+  find_place_among(first, region, near, across, down)
+    else find_place_among(second, region, near, across, down)
 }
 
 // Whether an edge touches the part that the boxes around all of these centers have in common.
