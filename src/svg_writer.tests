@@ -37,3 +37,9 @@ test "the page has its real size, and names its crayons" {
     each(`width="215.9mm" height="279.4mm"`, ">dark blue<", ">leave white<", ">No. 7<")
   )
 }
+
+test "a sideways sheet asks to be printed sideways, and at its real size" {
+  picture = svg_reader.read_picture("<svg viewBox='0 0 2 1'><rect width='1' height='1'/></svg>")
+  made = worksheet.make(picture, worksheet.Request { kinds: problems.parse_kinds("add") })
+  expect draw(made, :sheet, 1).contains("<style>@page\{size:279.4mm 215.9mm;margin:0}</style>")
+}
