@@ -6,7 +6,13 @@ pub type Spot = (F64, F64)
 
 pub data Piece { rings: List<List<Spot>>, fill: Text, words: List<Text> = [], ink: List<Spot> = [] }
 
-pub data Printout { frame: List<F64> = [], shards: List<Piece> = [], crayons: List<Piece> = [] }
+pub data Printout {
+  size: Text = "",
+  style: Text = "",
+  frame: List<F64> = [],
+  shards: List<Piece> = [],
+  crayons: List<Piece> = [],
+}
 
 // How a picture asks for each crayon, what the legend calls it, and its swatch. These are written
 // out, and each swatch was compared with its name by eye.
@@ -44,9 +50,11 @@ fn rings_of(path: Str) -> List<List<Spot>> {
 
 pub fn read_printout(svg: Str) -> Printout {
   var printout = Printout {}, group = "", depth = 0, piece = Piece { rings: [], fill: "" }
+  printout.style = svg.cut_text("<style>").1?.cut_text("</style>").0 else ""
   for token in html.tokens(svg) {
     match token {
       :start(tag) => match tag.name {
+        "svg" => printout.size = "{tag.get("width") else ""} {tag.get("height") else ""}"
         "g" => {
           if depth == 0 { group = tag.get("class") else "" }
           depth += 1
@@ -169,8 +177,15 @@ fn expect_clear_legend(key: Printout) {
   }
 }
 
+// A browser shrinks a page to fit its own paper and margins, unless it's given others.
+fn expect_full_size(printout: Printout) {
+  expect printout.style == "@page\{size:{printout.size};margin:0}"
+}
+
 // Works the whole sheet, and compares the result with the key.
 pub fn expect_solvable(sheet: Printout, key: Printout) {
+  expect_full_size(sheet)
+  expect_full_size(key)
   expect sheet.shards.map(shard => shard.rings) == key.shards.map(shard => shard.rings)
   expect sheet.crayons == key.crayons
   expect_clear_legend(key)
