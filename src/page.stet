@@ -12,17 +12,17 @@ pub table Paper | short_side: Int | long_side: Int {
   a4            | 21_000          | 29_700
 }
 
-pub data Page { width: Int, height: Int, frame: Rect }
+pub data Page { paper: Paper, width: Int, height: Int, frame: Rect }
 
 // Makes the frame as large as it can be with this ratio of width to height, and turns the paper
 // sideways if that helps.
 pub fn lay_out(paper: Paper, aspect: F64, crayon_count: Int) -> Page {
-  upright = fit(paper.short_side, paper.long_side, aspect, crayon_count)
-  sideways = fit(paper.long_side, paper.short_side, aspect, crayon_count)
+  upright = fit(paper, paper.short_side, paper.long_side, aspect, crayon_count)
+  sideways = fit(paper, paper.long_side, paper.short_side, aspect, crayon_count)
   if sideways.frame.width() > upright.frame.width() { sideways } else { upright }
 }
 
-fn fit(width: Int, height: Int, aspect: F64, crayon_count: Int) -> Page {
+fn fit(paper: Paper, width: Int, height: Int, aspect: F64, crayon_count: Int) -> Page {
   top = margin + heading_height
   legend_height = legend_gap + crayon_count.ceil_div(legend_columns(width)) * entry_height
   (max_width, max_height) = (width - 2 * margin, height - top - legend_height - margin)
@@ -30,6 +30,7 @@ fn fit(width: Int, height: Int, aspect: F64, crayon_count: Int) -> Page {
   frame_height = whole(min(F64(max_height), F64(max_width) / aspect))
   left = (width - frame_width) / 2
   Page {
+    paper,
     width,
     height,
     frame: Rect { left, top, right: left + frame_width, bottom: top + frame_height },

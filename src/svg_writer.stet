@@ -4,7 +4,7 @@ import ./crayons { Crayon }
 import ./geometry { Rect, Region, mm }
 import ./labels { Label, digit_height, glyph_width, number_width, space_width }
 import ./legend { Band }
-import ./page { margin }
+import ./page { Paper, margin }
 import ./worksheet { Cell, Worksheet }
 
 pub type Edition = sheet | key
@@ -18,6 +18,7 @@ pub fn draw(worksheet: Worksheet, edition: Edition, seed: Int) -> Text {
     List.filled_by(bands.size, i => draw_band(bands[i], worksheet.page.legend_entry(i, bands.size)))
   document: Html = """
     <svg xmlns="http://www.w3.org/2000/svg" width="{millimeters(width)}" height="{millimeters(height)}" viewBox="0 0 {width} {height}" font-family="Arial, Helvetica, sans-serif" stroke-linejoin="round">
+    {page_style(worksheet.page.paper, width > height)}
     <rect width="{width}" height="{height}" fill="#fff"/>
     {draw_heading(worksheet, edition, seed)}
     {shards}<rect x="{frame.left}" y="{frame.top}" width="{frame.width()}" height="{frame.height()}" fill="none" stroke="#000" stroke-width="50"/>
@@ -25,6 +26,15 @@ pub fn draw(worksheet: Worksheet, edition: Edition, seed: Int) -> Text {
 
     """
   document.xml()
+}
+
+// Without this, a browser shrinks the page to fit inside its own margins, on upright paper.
+// A style can't have data put into it, so each is written out.
+table page_style(paper: Paper, is_sideways: Bool) -> Html {
+  :letter | false => "<style>@page\{size:215.9mm 279.4mm;margin:0}</style>"
+  :letter | true  => "<style>@page\{size:279.4mm 215.9mm;margin:0}</style>"
+  :a4     | false => "<style>@page\{size:210mm 297mm;margin:0}</style>"
+  :a4     | true  => "<style>@page\{size:297mm 210mm;margin:0}</style>"
 }
 
 fn millimeters(length: Int) -> Text { "{F64(length) / F64(mm)}mm" }
