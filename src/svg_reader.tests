@@ -209,3 +209,13 @@ test "an origin that changes nothing is accepted" {
     )
   ) == "accepted"
 }
+
+test "the background of <svg> is behind its shapes" {
+  expect sampled(
+    "<svg viewBox='0 0 4 4' style='background:green'><rect width='1' height='1'/></svg>"
+  ) == "bggg gggg gggg gggg"
+}
+
+test "a filter is refused, since it can change any color" {
+  expect refusal(svg("<rect style='filter:invert(1)'/>")) == "2: filter isn't supported"
+}
