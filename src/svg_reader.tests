@@ -128,6 +128,8 @@ test in_group {
   "visibility:hidden;fill:red", "visibility:visible" => "r"
   "fill-opacity:0", "fill-opacity:1"                 => "b"
   "fill-opacity:0", ""                               => "."
+  "visibility:hidden", "visibility:initial"          => "b"
+  "fill-opacity:0", "fill-opacity:unset"             => "."
   "opacity:0", "opacity:1"                           => "."
   "display:none", "display:inline"                   => "."
 }
@@ -218,4 +220,69 @@ test "the background of <svg> is behind its shapes" {
 
 test "a filter is refused, since it can change any color" {
   expect refusal(svg("<rect style='filter:invert(1)'/>")) == "2: filter isn't supported"
+}
+
+// Puts the style on <svg>, on a group or on a shape.
+fn styled_at(level: Int, style: Str) -> Text {
+  [root, group, shape] = List.filled_by(3, i => if i == level { "style='{style}'" } else { "" })
+    else panic("there are three levels")
+  "<svg viewBox='0 0 4 4' {root}><g {group}><rect width='1' height='1' {shape}/></g></svg>"
+}
+
+// Each of Chromium's 742 properties was tried with many values. These changed the shapes or their
+// colors, as did the ones that are read. The rest only add lines or space around something.
+test "a style that changes the picture in a way that isn't read is refused" {
+  style = each(
+    "all:initial",
+    "background:linear-gradient(red,red)",
+    "background-image:linear-gradient(red,red)",
+    "clip-path:circle(10%)",
+    "content-visibility:hidden",
+    "filter:invert(1)",
+    "mask:url(#a)",
+    "mask-image:url(#a)",
+    "mix-blend-mode:multiply",
+    "offset:circle(10%)",
+    "offset-path:circle(10%)",
+    "opacity:calc(0)",
+    "fill-opacity:var(--none)",
+    "rotate:45deg",
+    "scale:2",
+    "translate:1px",
+    "transform:translate(1px)",
+    "transform:translate(1)",
+    "transform:inherit",
+    "-webkit-clip-path:circle(10%)",
+    "-webkit-filter:invert(1)",
+    "-webkit-mask-image:url(#a)",
+    "-webkit-transform:scale(2)",
+  )
+  level = if style.starts_with("background") { 0 } else { each(0..3) }
+  expect refusal(styled_at(level, style)) != "accepted"
+}
+
+test "a shape that's sized by CSS, or that only some browsers show, is refused" {
+  attribute = each(
+    "style='inline-size:0'",
+    "style='block-size:0'",
+    "systemLanguage='fr'",
+    "requiredExtensions='urn:a'",
+  )
+  expect refusal(svg("<rect width='1' height='1' {attribute}/>")) != "accepted"
+}
+
+test "the styles that drawing programs write, and that change nothing, are accepted" {
+  style = each(
+    "filter:none;mix-blend-mode:normal;isolation:auto;marker:none;transform:none;opacity:null",
+    "enable-background:new 0 0 4 4;-inkscape-stroke:none;stroke:red;paint-order:stroke",
+    "background:none;background-color:transparent;background-image:none",
+  )
+  expect sampled(styled_at(each(0..3), style)) == "b... .... .... ...."
+}
+
+test "a background is the same as a rectangle under everything" (color: [u8; 3]) {
+  (name, fill) = (each("background", "background-color"), "rgb({color[0]},{color[1]},{color[2]})")
+  expect sampled(styled_at(0, "{name}:{fill}"))
+    == drawn("<rect width='4' height='4' fill='{fill}'/><rect width='1' height='1'/>")
+  expect sampled(styled_at(each(1, 2), "{name}:{fill}")) == "b... .... .... ...."
 }
