@@ -14,6 +14,25 @@ const max_distance = 1e6
 // A smooth curve would stand out among the shards.
 const ellipse_sides = 12
 
+// Properties that aren't read, each with the value at which it changes nothing.
+const unread_properties: List<(Text, Text)> = [
+  ("all", ""),
+  ("background-image", "none"),
+  ("clip-path", "none"),
+  ("content-visibility", "visible"),
+  ("filter", "none"),
+  ("mask", "none"),
+  ("mask-image", "none"),
+  ("mix-blend-mode", "normal"),
+  ("offset", "none"),
+  ("offset-path", "none"),
+  ("requiredExtensions", ""),
+  ("rotate", "none"),
+  ("scale", "none"),
+  ("systemLanguage", ""),
+  ("translate", "none"),
+]
+
 pub data BadPicture { line: Int, reason: Text }
 
 // What an element passes down to those inside it.
@@ -62,6 +81,8 @@ fn Reader.start(edit self, tag: Tag) {
     if tag.name != "g" and not @open.is_empty() { @add_shape(tag, style) }
   }
 
+  if style.is_drawn and @open.is_empty() { @add_background(tag) }
+
   if not tag.is_self_closing { @open.push(Element { name: tag.name, style }) }
 }
 
@@ -101,7 +122,9 @@ fn Reader.add_shape(edit self, tag: Tag, style: Style) {
   figure = Figure.from_name(tag.name)
     else fail Unreadable { reason: "<{tag.name}> isn't supported, so redraw it as polygons" }
   paint = style.fill else return
-  for name in ["x", "y", "width", "height", "cx", "cy", "r", "rx", "ry", "d"] {
+  for name in [
+    "x", "y", "width", "height", "cx", "cy", "r", "rx", "ry", "d", "inline-size", "block-size",
+  ] {
     if declared(tag, name) is not none {
       fail Unreadable { reason: "{name} isn't supported in a style, so make it an attribute" }
     }
@@ -112,8 +135,26 @@ fn Reader.add_shape(edit self, tag: Tag, style: Style) {
     fail Unreadable { reason: "<{tag.name}> reaches too far outside the picture" }
   }
 
+  @push(Shape { paint, fill_rule: style.fill_rule, polygons })
+}
+
+fn Reader.add_background(edit self, tag: Tag) {
+  paints = ["background", "background-color"]
+    .filter_map(name => property(tag, name))
+    .map(fill => read_fill(fill))
+  if paints.any(paint => paint?.color != paints[0]?.color) {
+    fail Unreadable { reason: "<svg> has two backgrounds" }
+  }
+
+  if paints.first() is some(some(paint)) {
+    whole: List<Spot> = [vec2(0.0, 0.0), vec2(1.0, 0.0), vec2(1.0, 1.0), vec2(0.0, 1.0)]
+    @push(Shape { paint, fill_rule: :nonzero, polygons: [whole] })
+  }
+}
+
+fn Reader.push(edit self, take shape: Shape) {
   edit picture = @picture else panic("a shape is inside <svg>")
-  picture.shapes.push(Shape { paint, fill_rule: style.fill_rule, polygons })
+  picture.shapes.push(shape)
 }
 
 fn is_near(spot: Spot) -> Bool {
@@ -136,7 +177,7 @@ fn Style.read_visibility(edit self, tag: Tag) {
   if property(tag, "visibility") is some(visibility) {
     match visibility.lower_ascii() {
       "hidden" | "collapse" => @is_hidden = true
-      "visible" => @is_hidden = false
+      "visible" | "initial" => @is_hidden = false
       else => {}
     }
   }
@@ -148,10 +189,21 @@ fn is_zero(opacity: Str) -> Bool {
 }
 
 fn restyle(inherited: Style, tag: Tag) -> Style {
-  for effect in ["clip-path", "mask", "translate", "rotate", "scale"] {
-    if (property(tag, effect) else "none") != "none" {
-      fail Unreadable { reason: "{effect} isn't supported" }
+  for (name, harmless) in unread_properties {
+    if property(tag, name) is some(value) and not value.equals_no_case_ascii(harmless) {
+      fail Unreadable { reason: "{name} isn't supported" }
     }
+  }
+
+  for name in ["opacity", "fill-opacity", "visibility", "display"] {
+    if property(tag, name) is some(value) and value.contains("(") {
+      fail Unreadable { reason: "the {name} \"{value}\" isn't a plain value" }
+    }
+  }
+
+  // CSS has its own way to write a transform, and a browser ignores the attribute's way there.
+  if declared(tag, "transform") is some(text) and text != "none" {
+    fail Unreadable { reason: "transform isn't supported in a style, so make it an attribute" }
   }
 
   var style = inherited
@@ -195,8 +247,8 @@ fn read_fill(fill: Str) -> Paint? {
 
 // The style attribute wins over an attribute with the property's name.
 fn property(tag: Tag, name: Str) -> Text? {
-  value = declared(tag, name) else (try tag.get(name)).trim()
-  if value.equals_no_case_ascii("inherit") { none } else { value }
+  value = declared(tag, name) else (try tag.get(name.lower_ascii())).trim()
+  if value.lower_ascii() is "inherit" | "unset" { none } else { value }
 }
 
 // Returns the style attribute's last value for the property, or its last that's marked important.
@@ -205,7 +257,7 @@ fn declared(tag: Tag, name: Str) -> Text? {
   var plain: Str? = none, important: Str? = none
   for declaration in style.split(';') {
     (key, some(rest)) = declaration.cut(':') else continue
-    if not key.trim().equals_no_case_ascii(name) { continue }
+    if key.trim().lower_ascii().trim_prefix("-webkit-") != name { continue }
 
     (value, mark) = rest.cut('!')
     if mark is none { plain = value }

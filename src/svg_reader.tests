@@ -73,7 +73,7 @@ test "a style means what its attribute does, whatever its capitals, spaces and c
     ("fill", "none"),
     ("display", "none"),
     ("fill-opacity", "0"),
-    ("transform", "translate(1,2)"),
+    ("visibility", "hidden"),
   )
   spelled = List.filled_by(name.size, i => {
     if capitals[i] { name[i..i + 1].upper_ascii() } else { name[i..i + 1].lower_ascii() }
