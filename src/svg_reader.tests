@@ -286,3 +286,15 @@ test "a background is the same as a rectangle under everything" (color: [u8; 3])
     == drawn("<rect width='4' height='4' fill='{fill}'/><rect width='1' height='1'/>")
   expect sampled(styled_at(each(1, 2), "{name}:{fill}")) == "b... .... .... ...."
 }
+
+test "a shape with a prefix for SVG's namespace is drawn" {
+  expect drawn("<s:rect xmlns:s='http://www.w3.org/2000/svg' width='1' height='1'/>")
+    == "b... .... .... ...."
+}
+
+test "fills that come from an entity or a linked style sheet are refused" {
+  expect refusal("<!DOCTYPE svg [<!ENTITY st0 'fill:red;'>]>" + svg("<rect style='&st0;'/>"))
+    == "2: entities such as &st0; aren't supported"
+  expect refusal("<?xml-stylesheet href='a.css'?>" + svg("<rect/>"))
+    == "1: style sheets aren't supported, so give each shape its own fill"
+}
