@@ -1,3 +1,5 @@
+import random
+import ./drawings
 import ./geometry { Rect }
 import ./sketch { at }
 
@@ -297,4 +299,39 @@ test "fills that come from an entity or a linked style sheet are refused" {
     == "2: entities such as &st0; aren't supported"
   expect refusal("<?xml-stylesheet href='a.css'?>" + svg("<rect/>"))
     == "1: style sheets aren't supported, so give each shape its own fill"
+}
+
+const svg_namespace = "http://www.w3.org/2000/svg"
+
+test "any drawing means the same when its elements have a prefix" (seed: Int) {
+  var rng = random.new(seed)
+  plain = drawings.random_drawing(edit rng).svg()
+  prefixed = plain
+    .replace("<", "<Art:")
+    .replace("<Art:/", "</Art:")
+    .replace("<Art:svg", "<Art:svg xmlns:Art='{svg_namespace}'")
+  expect read_picture(prefixed) == read_picture(plain)
+}
+
+test "no part of a drawing goes missing by being moved into an entity" (seed: Int) {
+  var rng = random.new(seed)
+  drawing = drawings.random_drawing(edit rng)
+  figure = drawing.figures[rng.below(drawing.figures.size)]
+  (part, value, stand_in) = each(
+    (figure.markup, figure.markup, "&part;"),
+    ("fill='{figure.wax.css}'", "fill:{figure.wax.css}", "style='&part;'"),
+    ("'{figure.wax.css}'", figure.wax.css, "'&part;'"),
+  )
+  body = drawing.svg().replace(part, stand_in)
+  expect refusal("<!DOCTYPE svg [\n<!ENTITY part \"{value}\">\n]>{body}") != "accepted"
+}
+
+test "a drawing program's own namespaces and entities are accepted" {
+  expect sampled("""
+    <?xml version="1.0"?><!-- <?xml-stylesheet href='old.css'?> -->
+    <!DOCTYPE svg [<!ENTITY ns_svg "{svg_namespace}"><!ENTITY ns_ai "urn:ai">]>
+    <svg viewBox='0 0 4 4' xmlns='&ns_svg;' xmlns:i='&ns_ai;' xmlns:svg='{svg_namespace}'>
+    <metadata>&ns_ai;</metadata><i:rect width='4' height='4'/><rect id='a&amp;b' width='1' height='1'/></svg>
+    """)
+    == "b... .... .... ...."
 }
