@@ -50,14 +50,28 @@ type Style {
 
 type Element { name: Text, style: Style }
 
-type Reader { picture: Picture? = none, open: List<Element> = [] }
+// The tags are split as HTML's are, so the reader keeps track of what only XML has.
+type Reader {
+  entities: List<Text>,
+  svg_prefixes: Set<Text> = Set(),
+  picture: Picture? = none,
+  open: List<Element> = [],
+}
 
 pub fn read_picture(text: Str) -> Picture {
-  var reader = Reader {}, tokens = html.tokenizer(text), offset = 0
+  var reader = Reader { entities: entity_references(text) }
+  var tokens = html.tokenizer(text)
+  var offset = tokens.position
   {
     while tokens.next() is some(token) {
-      if token is :start(tag) { reader.start(tag) }
-      if token is :end(name) { reader.end(name) }
+      source = text[offset..tokens.position]
+      match token {
+        :start(tag) => reader.start(tag, source)
+        :end(name) => reader.end(name)
+        :text(_) => if reader.open.last()?.style.is_drawn == true { reader.refuse_entities(source) }
+        :comment(_) => if source.starts_with("<?xml-stylesheet") { fail style_sheet() }
+      }
+
       offset = tokens.position
     }
 
@@ -67,14 +81,52 @@ pub fn read_picture(text: Str) -> Picture {
   }
 }
 
-fn Reader.start(edit self, tag: Tag) {
-  if tag.name == "style" {
-    fail Unreadable { reason: "style sheets aren't supported, so give each shape its own fill" }
+fn style_sheet() -> Unreadable {
+  Unreadable { reason: "style sheets aren't supported, so give each shape its own fill" }
+}
+
+// Returns a reference, such as "&st0;", for each entity that the file declares.
+fn entity_references(text: Str) -> List<Text> {
+  text.split_text("<!ENTITY").list()[1..].filter_map(rest => "&{try rest.words().first()};")
+}
+
+// This looks at the source, since an entity with a name from HTML, such as &star;, has already been
+// replaced in a token. One that names a namespace, as Illustrator's do, is harmless.
+fn Reader.refuse_entities(self, source: Str) {
+  for entity in @entities {
+    var rest = source
+    while rest.cut_text(entity) is (before, some(after)) {
+      if not (before.words().last() else "").starts_with("xmlns") {
+        fail Unreadable { reason: "entities such as {entity} aren't supported" }
+      }
+
+      rest = after
+    }
   }
+}
+
+// Notes the prefixes that the tag gives to SVG's own namespace, and drops one from its name.
+fn Reader.without_svg_prefix(edit self, tag: Tag) -> Tag {
+  for (name, value) in tag.attributes {
+    if name.strip_prefix("xmlns:") is some(prefix) and value == "http://www.w3.org/2000/svg" {
+      _ = @svg_prefixes.add(prefix)
+    }
+  }
+
+  match tag.name.cut(':') {
+    (prefix, some(name)) if @svg_prefixes.has(prefix) => Tag { ..tag, name }
+    else => tag
+  }
+}
+
+fn Reader.start(edit self, written: Tag, source: Str) {
+  tag = @without_svg_prefix(written)
+  if tag.name == "style" { fail style_sheet() }
 
   inherited = if @open.last() is some(parent) { parent.style } else { @start_picture(tag) }
   var style = copy inherited
   style.read_visibility(tag)
+  if style.is_drawn { @refuse_entities(source) }
   style = restyle(style, tag) catch Unreadable(fault) { Style { ..style, fault } }
   if style.is_drawn and not style.is_hidden and not style.is_clear {
     if style.fault is some(fault) { fail fault }
@@ -83,7 +135,7 @@ fn Reader.start(edit self, tag: Tag) {
 
   if style.is_drawn and @open.is_empty() { @add_background(tag) }
 
-  if not tag.is_self_closing { @open.push(Element { name: tag.name, style }) }
+  if not tag.is_self_closing { @open.push(Element { name: written.name, style }) }
 }
 
 fn Reader.end(edit self, name: Str) {
