@@ -335,3 +335,8 @@ test "a drawing program's own namespaces and entities are accepted" {
     """)
     == "b... .... .... ...."
 }
+
+test "an image isn't hidden by fill-opacity, so it's still refused" {
+  expect refusal(svg("<g fill-opacity='0'><image href='cat.png'/></g>"))
+    == "2: <image> isn't supported, so redraw it as polygons"
+}
