@@ -340,3 +340,28 @@ test "an image isn't hidden by fill-opacity, so it's still refused" {
   expect refusal(svg("<g fill-opacity='0'><image href='cat.png'/></g>"))
     == "2: <image> isn't supported, so redraw it as polygons"
 }
+
+// In Chromium, each of these holders moves the shape in it or keeps it from being drawn, and <use>
+// shows it again.
+test "a shape that undoes its hiding is refused unless only groups hold it" {
+  (hide, show) =
+    each(("fill-opacity='0'", "fill-opacity='1'"), ("visibility='hidden'", "visibility='visible'"))
+  shape = "<rect id='a' width='1' height='1' {show}/>"
+  holder = each("svg", "clipPath", "mask", "marker", "pattern", "symbol", "text", "rect")
+  expect refusal(svg("<g {hide}><{holder}>{shape}</{holder}></g>")) != "accepted"
+  expect refusal(svg("<defs>{shape}</defs><use href='#a' {hide}/>")) != "accepted"
+  expect refusal(svg("<rect>{shape}</rect>")) != "accepted"
+  expect drawn("<g {hide}><g>{shape}</g></g>") == "b... .... .... ...."
+}
+
+test "an element that isn't supported is left out if it's really hidden" {
+  expect drawn(
+    each(
+      "<text fill-opacity='0'><tspan>Hi</tspan></text>",
+      "<image visibility='hidden'/>",
+      "<use display='none'/>",
+      "<svg visibility='hidden'><rect width='4' height='4'/></svg>",
+      "<rect fill='none'><title>Sky</title></rect>",
+    )
+  ) == ".... .... .... ...."
+}
