@@ -128,12 +128,16 @@ fn Reader.start(edit self, written: Tag, source: Str) {
   style.read_visibility(tag)
   if style.is_drawn { @refuse_entities(source) }
   style = restyle(style, tag) catch Unreadable(fault) { Style { ..style, fault } }
-  if style.is_drawn and not style.is_hidden and not style.is_clear {
+  if style.shows(tag.name) {
     if style.fault is some(fault) { fail fault }
     if tag.name != "g" and not @open.is_empty() { @add_shape(tag, style) }
   }
 
-  if style.is_drawn and @open.is_empty() { @add_background(tag) }
+  if @open.is_empty() {
+    if style.is_drawn { @add_background(tag) }
+  } else if tag.name != "g" {
+    style.fault = Unreadable { reason: "what's inside <{tag.name}> isn't supported" }
+  }
 
   if not tag.is_self_closing { @open.push(Element { name: written.name, style }) }
 }
@@ -217,6 +221,15 @@ fn is_near(spot: Spot) -> Bool {
 // fill.
 fn never_drawn(name: Str) -> Bool {
   name is "title" | "desc" | "metadata" | "defs" | "line" or name.contains(":")
+}
+
+// What <use> refers to may undo its hiding, and an image has no fill to make clear.
+fn Style.shows(self, name: Str) -> Bool {
+  @is_drawn and match name {
+    "use" => true
+    "image" | "foreignobject" => not @is_hidden
+    else => not @is_hidden and not @is_clear
+  }
 }
 
 fn Style.read_visibility(edit self, tag: Tag) {
