@@ -365,3 +365,7 @@ test "an element that isn't supported is left out if it's really hidden" {
     )
   ) == ".... .... .... ...."
 }
+
+test "an ellipse with one radius is a circle" {
+  expect drawn("<ellipse cx='2' cy='2' rx='2'/>") == ".bb. bbbb bbbb .bb."
+}
