@@ -369,3 +369,20 @@ test "an element that isn't supported is left out if it's really hidden" {
 test "an ellipse with one radius is a circle" {
   expect drawn("<ellipse cx='2' cy='2' rx='2'/>") == ".bb. bbbb bbbb .bb."
 }
+
+test "each length that's left out has the value that SVG gives it" {
+  (element, written, missing) = each(
+    ("rect", "y='1' width='2' height='2'", "x='0'"),
+    ("rect", "x='1' width='2' height='2'", "y='0'"),
+    ("rect", "height='2'", "width='0'"),
+    ("rect", "width='2'", "height='0'"),
+    ("circle", "r='2'", "cx='0' cy='0'"),
+    ("circle", "cx='2' cy='2'", "r='0'"),
+    ("ellipse", "rx='3' ry='2'", "cx='0' cy='0'"),
+    ("ellipse", "rx='3'", "ry='3'"),
+    ("ellipse", "ry='3'", "rx='3'"),
+    ("ellipse", "cx='2' cy='2'", "rx='0' ry='0'"),
+  )
+  expect read_picture(svg("<{element} {written}/>"))
+    == read_picture(svg("<{element} {written} {missing}/>"))
+}
