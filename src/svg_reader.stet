@@ -352,7 +352,7 @@ fn Figure.polygons(self, tag: Tag) -> List<List<Spot>> {
     :path => svg_syntax.path(tag.get("d") else "")
     :rect => [rectangle(tag)]
     :circle => [ellipse(tag, size(tag, "r"), size(tag, "r"))]
-    :ellipse => [ellipse(tag, size(tag, "rx"), size(tag, "ry"))]
+    :ellipse => [ellipse(tag, radius(tag, "rx", "ry"), radius(tag, "ry", "rx"))]
   }
 }
 
@@ -368,6 +368,11 @@ fn ellipse(tag: Tag, half_width: F64, half_height: F64) -> List<Spot> {
     angle = tau * F64(i) / F64(ellipse_sides)
     center + vec2(half_width * angle.cos(), half_height * angle.sin())
   })
+}
+
+// As in SVG, an ellipse's radius that's left out is the same as its other one.
+fn radius(tag: Tag, name: Str, other: Str) -> F64 {
+  size(tag, if tag.get(name) is none { other } else { name })
 }
 
 fn size(tag: Tag, name: Str) -> F64 {
