@@ -173,3 +173,13 @@ test "the teacher is told when a sheet is left without its key" with scenarios {
     )
   })
 }
+
+test "the teacher is told when a pale shape disappears into the bare paper" with scenarios {
+  with_tool(() => {
+    expect summary_of(
+      "0 0 3 2",
+      "<rect width='1' height='2' fill='beige'/><rect x='2' width='1' height='2' fill='red'/>",
+    )
+      == "2 problems, and 0 shards already filled. Crayons: red, white.\nMore than one of the picture's colors became white.\n"
+  })
+}
