@@ -1,4 +1,5 @@
 // These tests run the real main on a simulated machine.
+import random
 import server/scenarios { CommandResult, read_file, run_command, write_file }
 import ./crayons { Crayon }
 import ./printout { Wax, expect_solvable, read_printout }
@@ -181,5 +182,23 @@ test "the teacher is told when a pale shape disappears into the bare paper" with
       "<rect width='1' height='2' fill='beige'/><rect x='2' width='1' height='2' fill='red'/>",
     )
       == "2 problems, and 0 shards already filled. Crayons: red, white.\nMore than one of the picture's colors became white.\n"
+  })
+}
+
+test "bare paper gives the same notices as a white shape in its place" (
+  is_painted: [Bool; 3],
+  seed: Int,
+) with scenarios {
+  var rng = random.new(seed)
+  fills = List.filled_by(3, _ => ["white", "beige", "#eee", "red", "#e01010"][rng.below(5)])
+  with_tool(() => {
+    var bare = "<rect x='3' width='1' height='2' fill='blue'/>", painted = copy bare
+    for x, fill in fills {
+      stripe = "<rect x='{x}' width='1' height='2' fill='{if is_painted[x] { fill[..] } else { "white" }}'/>"
+      painted.add(stripe)
+      if is_painted[x] { bare.add(stripe) }
+    }
+
+    expect summary_of("0 0 4 2", bare) == summary_of("0 0 4 2", painted)
   })
 }
