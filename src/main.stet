@@ -113,7 +113,7 @@ fn run(options: Options) {
     "Saved {options.sheet?.text() else "sheet.svg"} and {options.key?.text() else "key.svg"}."
   )
   Console.print(summary(made))
-  for crayon in picture.shared_crayons() {
+  for crayon in picture.shared_crayons(made.page.frame) {
     Console.print("More than one of the picture's colors became {crayon.title}.")
   }
 }

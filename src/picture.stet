@@ -1,8 +1,10 @@
 // A picture made of colored polygons, and the same picture fitted into a frame on the page.
 import vectors { Vec2 }
 import ./crayons { Crayon, Paint }
-import ./geometry { Edge, Point, Rect }
+import ./geometry { Edge, Point, Rect, mm }
 import ./outlines
+
+const paper_rgba: u32 = 0xffff_ffff
 
 pub type Spot = Vec2<F64>
 
@@ -23,12 +25,15 @@ type Layer { crayon: Crayon, fill_rule: FillRule, edges: List<Edge>, bounds: Rec
 
 pub type FramedPicture { pub readonly frame: Rect, layers: List<Layer> }
 
-// Returns the crayons that stand for more than one of the picture's colors.
-pub fn Picture.shared_crayons(self) -> List<Crayon> {
+// Returns the crayons that stand for more than one of the picture's colors. The paper's is one of
+// those, if it shows in the frame.
+pub fn Picture.shared_crayons(self, frame: Rect) -> List<Crayon> {
   Crayon.all.filter(crayon => {
-    Set.of(
+    used = Set.of(
       @shapes.filter(shape => shape.paint.crayon == crayon).map(shape => shape.paint.color.rgba)
-    ).size > 1
+    )
+    is_off_white = crayon == :white and not used.is_empty() and not used.has(paper_rgba)
+    used.size > 1 or (is_off_white and @framed(frame).coverage().has(false))
   })
 }
 
@@ -125,6 +130,14 @@ pub fn FramedPicture.near(self, area: Rect) -> FramedPicture {
   }
 
   FramedPicture { frame: @frame, layers: @layers.filter(layer => layer.bounds.overlaps(area)) }
+}
+
+// Whether a shape covers each of some points. Every patch that's over a millimeter wide has one.
+pub fn FramedPicture.coverage(self) -> List<Bool> {
+  require @frame.left <= @frame.right and @frame.top <= @frame.bottom
+
+  outlines.clearings(@frame, @shape_edges(), mm / 5, mm / 2)
+    .map(rect => @layers.any(layer => layer.covers(rect.center())))
 }
 
 // Moves a point off the frame's left or bottom side, which no shape counts as covering.
