@@ -202,3 +202,10 @@ test "bare paper gives the same notices as a white shape in its place" (
     expect summary_of("0 0 4 2", bare) == summary_of("0 0 4 2", painted)
   })
 }
+
+test "a picture whose only shape is out of view is refused" with scenarios {
+  with_tool(() => {
+    write_file("away.svg", "<svg viewBox='0 0 9 9'><rect x='20' width='9' height='9'/></svg>")
+    expect run_command("away.svg") == refused(1, "none of the picture's filled shapes can be seen")
+  })
+}
