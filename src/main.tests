@@ -209,3 +209,22 @@ test "a picture whose only shape is out of view is refused" with scenarios {
     expect run_command("away.svg") == refused(1, "none of the picture's filled shapes can be seen")
   })
 }
+
+type Step = Int where -3 <= it <= 6
+type Length = Int where 0 <= it <= 4
+
+test "a sheet is made just when some of a shape is in view" (
+  x: Step,
+  y: Step,
+  width: Length,
+  height: Length,
+) with scenarios {
+  with_tool(() => {
+    shape =
+      "<rect x='{x}' y='{y}' width='{width}' height='{height}' fill='{each("red", "white")}'/>"
+    write_file("picture.svg", "<svg viewBox='0 0 3 3'>{shape}</svg>")
+    is_seen = max(x, 0) < min(x + width, 3) and max(y, 0) < min(y + height, 3)
+    expect run_command("picture.svg -n 1").exit_code == if is_seen { 0 } else { 1 }
+    expect (read_file("sheet.svg") is not none) == is_seen
+  })
+}
