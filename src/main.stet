@@ -59,12 +59,19 @@ fn load_picture(path: Path, name: Str) -> Picture {
 }
 
 fn make_worksheet(picture: Picture, request: Request) -> Worksheet {
-  worksheet.make(picture, request) catch e {
+  made = worksheet.make(picture, request) catch e {
     fail stop(:unusable_picture, match e {
       NoRoom(_) => "no part of the picture has room for a problem"
       TooFewAnswers(few) => "the picture needs {few.crayon_count} crayons, but these problems have only {few.answer_count.with_noun("answer", "answers")}, so raise a limit in --problems"
     })
   }
+
+  is_all_white = made.cells.all(cell => cell.shard.crayon == :white)
+  if is_all_white and not picture.framed(made.page.frame).coverage().has(true) {
+    fail stop(:unusable_picture, "none of the picture's filled shapes can be seen")
+  }
+
+  made
 }
 
 fn save_both(made: Worksheet, seed: Int, picture: Path, sheet: Path, key: Path) {
