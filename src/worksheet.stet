@@ -38,6 +38,13 @@ pub spec fn is_sound(cell: Cell, legend: Legend, kinds: Kinds) -> Bool {
     and any kind in kinds { kind.allows(label.problem) }
 }
 
+// Each crayon in the legend is that of a shard with a problem.
+spec fn Worksheet.lists_only_needed(self) -> Bool {
+  every band in @legend.bands {
+    any cell in @cells { cell.label is not none and cell.shard.crayon == band.crayon }
+  }
+}
+
 pub fn make(picture: Picture, request: Request) -> Worksheet {
   claim if succeeds {
     every cell in result.cells { is_sound(cell, result.legend, request.kinds) }
@@ -49,6 +56,7 @@ pub fn make(picture: Picture, request: Request) -> Worksheet {
     }
   }
 
+  claim if succeeds { result.lists_only_needed() }
   claim if succeeds { audit.has_no_gaps(result.shards(), result.page.frame) }
 
   claim if succeeds {
@@ -86,7 +94,7 @@ fn label_shards(layout: Page, pieces: [Shard], kinds: Kinds, edit rng: random.Rn
     every cell in result.cells { is_sound(cell, result.legend, kinds) }
   }
 
-  claim if succeeds { result.page == layout }
+  claim if succeeds { result.page == layout and result.lists_only_needed() }
 
   largest = problems.largest_operands(kinds)
   var cells = List<Cell>(), roomy = List<(Shard, labels.Setting)>()
@@ -112,6 +120,12 @@ fn label_shards(layout: Page, pieces: [Shard], kinds: Kinds, edit rng: random.Rn
   for i, (shard, setting) in roomy {
     // The filled cells are sound whatever the legend is, and each label keeps them all so.
     invariant every cell in cells { is_sound(cell, dealt.legend, kinds) }
+
+    invariant every j in 0..i {
+      any cell in cells {
+        cell.label is not none and cell.shard.crayon == roomy[j].0.crayon
+      }
+    }
 
     label = Label { problem: dealt.problems[i], setting }
     proof labels.shorter_fits(label, largest, shard.region)
