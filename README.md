@@ -8,7 +8,7 @@ Build it with `stet release -o out/color-by-answer`, and then:
     out/color-by-answer pictures/cat.svg --problems add:10 --shards 50
     out/color-by-answer pictures/rocket.svg --problems multiply:12,divide --paper a4 --seed 2 --sheet rocket-sheet.svg --key rocket-key.svg
 
-It saves the uncolored sheet.svg and the colored key.svg, replacing any that are there, and lists the crayons that the class needs. Print them from a browser. The same command gives the same sheet, and another `--seed` gives another, whose number is printed on the sheet and its key.
+It saves the uncolored sheet.svg and the colored key.svg, replacing any that are there, and lists the crayons that the class needs. Print them from a browser, which they ask for their own size of paper and no margins. The same command gives the same sheet, and another `--seed` gives another, whose number is printed on the sheet and its key.
 
 | `--problems` | Gives | Limit if it's left out | Largest limit |
 |-|-|-|-|
@@ -20,7 +20,7 @@ It saves the uncolored sheet.svg and the colored key.svg, replacing any that are
 The default is `add,subtract`, in about 80 shards. The exit code is 1 if no sheet can be made from the picture, 2 for a wrong command or a file that can't be read, and 3 if saving failed.
 
 ## Pictures
-A picture is an SVG file with a `viewBox`, like those in pictures/. It may have `polygon`, `polyline`, `rect`, `circle`, `ellipse`, and `path` with straight lines, in groups and with transforms. Each needs a plain `fill`, which becomes one of 21 crayons. Strokes are ignored, and curves, text, gradients and style sheets are refused. So is a shape that's moved or sized by CSS, as with `transform-origin`. Large, angular shapes on a colored background hide best. A detail narrower than about a centimeter comes already filled.
+A picture is an SVG file with a `viewBox`, like those in pictures/. It may have `polygon`, `polyline`, `rect`, `circle`, `ellipse`, and `path` with straight lines, in groups and with transforms. Each needs a plain `fill`, which becomes one of 21 crayons, and so does a plain `background` in the style of `<svg>`. Strokes and their markers are ignored. Curves, text, gradients, filters, blending, masks, style sheets and XML entities are refused. So is a shape that's moved or sized by CSS, as with `transform-origin` or a `transform` in its `style`. Large, angular shapes on a colored background hide best. A detail narrower than about a centimeter comes already filled.
 
 ## Colors
 A color's spread is the largest of its red, green and blue values, from 0 to 255, less the smallest. The rule is the same however the color is written.
@@ -54,11 +54,13 @@ The program checks these as it runs. If one failed, it would stop with exit code
 Tests read the printed SVG back with their own geometry and arithmetic, and work the sheet as a child would. They do that for generated drawings too, with polygons, paths, rectangles and ellipses, every crayon, kind of problem and paper, both fill rules, and views from tall to wide. Those and other tests cover:
 - that a sheet is made at all, and passes the checks above
 - that shapes, their fills and options are read correctly, and that the shapes are fitted to the page
+- that the teacher is told when colors share a crayon, and that a picture with nothing in view is refused
 - that a shard's crayon is right to within a tenth of a millimeter of an edge, at the spots that are tried
 - that the shards don't overlap or reach outside the frame, and so that no other shard's line runs through a label
 - that the printed problems, ranges and key match the worksheet, that the text stays in its shard, and that labels fit in shards of the expected sizes
+- that each page asks the browser for its own size of paper
 - that each name in the legend matches its swatch, for all 21 crayons
 - that a color that isn't a gray gets the nearest crayon that the rule allows, and that a crayon's name means that crayon
 - that shards are alike in size
 
-How well the subject hides, and that each swatch looks like its name, were judged by eye.
+How well the subject hides, and that each swatch looks like its name, were judged by eye. Printing at full size was tried by hand, in Chromium alone.
