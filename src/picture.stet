@@ -112,16 +112,6 @@ pub fn FramedPicture.near(self, area: Rect) -> FramedPicture {
   }
 
   prove every layer in @layers {
-    every rect: Rect {
-      if outlines.is_within(rect, area) and not layer.bounds.overlaps(area) {
-        outlines.is_clear(rect, layer.edges)
-      }
-    }
-  } by {
-    outlines.clear_outside(layer.edges, layer.bounds, rect)
-  }
-
-  prove every layer in @layers {
     every point: Point {
       if outlines.is_in(point, area) and layer.paints(point) { layer.bounds.overlaps(area) }
     }

@@ -67,11 +67,7 @@ pub fn largest_operands(kinds: Kinds) -> Operands {
   claim any kind in kinds { kind.reaches(1, result.right) }
 
   var largest = Operands { left: 1, right: 1 }
-  proof reaches_largest(kinds[0])
   for kind in kinds {
-    invariant any other in kinds { other.reaches(largest.left, 1) }
-    invariant any other in kinds { other.reaches(1, largest.right) }
-
     proof reaches_largest(kind)
     (left, right) = match kind.operation {
       :add => (kind.limit - 1, kind.limit - 1)

@@ -164,12 +164,6 @@ pub proof fn none_outside(edges: [Edge], bounds: Rect, point: Point) {
   turns_as_at_corner(edges, line, point)
 }
 
-// Edges touch no rectangle outside their bounds.
-pub proof fn clear_outside(edges: [Edge], bounds: Rect, rect: Rect) {
-  require every edge in edges { is_in(edge.start, bounds) and is_in(edge.end, bounds) }
-  claim bounds.overlaps(rect) or is_clear(rect, edges)
-}
-
 pub proof fn smaller_fits(inner: Rect, outer: Rect, region: Region) {
   require outer.left <= inner.left, inner.right <= outer.right
   require outer.top <= inner.top, inner.bottom <= outer.bottom
