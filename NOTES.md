@@ -4,6 +4,7 @@
 - Should harmless SVG that isn't read be accepted? A length such as `width="100%"`, `currentColor`, a link around a shape, a drop shadow, and a `transform-origin` beside a plain translation are all refused, with the line and the reason. Each could be read or ignored instead.
 - Should a picture with `preserveAspectRatio="none"` be stretched to its `width` and `height`, as in a browser? The sheet keeps the shape of the `viewBox`.
 - Should a file that a browser finds fault with be refused? Some are read as they were probably meant, such as one with `FILL="red"` or a doubled comma, so the sheet can show what a browser doesn't.
+- Are these rare things worth reading? They're misread with no message: a default from `<!ATTLIST>`, an element whose default namespace isn't SVG's, `display:contents`, a hidden shape that an animation shows, a declaration inside a quoted string in a style, and a tag inside a processing instruction.
 
 ## Rules that must always hold
 1. Every problem's answer belongs to exactly one crayon on the sheet.
