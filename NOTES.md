@@ -1,10 +1,7 @@
 # Notes
 
 ## Open questions
-- Should harmless SVG that isn't read be accepted? A length such as `width="100%"`, `currentColor`, a link around a shape, a drop shadow, and a `transform-origin` beside a plain translation are all refused, with the line and the reason. Each could be read or ignored instead.
-- Should a picture with `preserveAspectRatio="none"` be stretched to its `width` and `height`, as in a browser? The sheet keeps the shape of the `viewBox`.
-- Should a file that a browser finds fault with be refused? Some are read as they were probably meant, such as one with `FILL="red"` or a doubled comma, so the sheet can show what a browser doesn't.
-- Are these rare things worth reading? They're misread with no message: a default from `<!ATTLIST>`, an element whose default namespace isn't SVG's, `display:contents`, a hidden shape that an animation shows, a declaration inside a quoted string in a style, and a tag inside a processing instruction.
+None.
 
 ## Rules that must always hold
 1. Every problem's answer belongs to exactly one crayon on the sheet.
@@ -16,18 +13,25 @@
 7. The teacher's picture is never overwritten.
 8. A gray part of the picture is only colored black, gray or white. README.md says which colors are grays, and which are strong.
 9. A strongly colored part is never colored black, gray or white.
+10. No child gets a problem outside the chosen tables, regrouping or smallest number.
+11. A sheet for one table and one kind leaves out none of its facts, if it has enough problems. 7 × 8 and 8 × 7 are one fact.
 
 ## Other rules
 - The legend's ranges run from the lowest answer to the highest with no gaps. Each crayon has one range. A crayon that has more shards tends to get more answers, and one that's only in filled shards isn't listed.
 - A problem only repeats once the others that were drawn for its crayon are used. No problem has a zero in place of a number.
-- If the problems have fewer different answers than the picture has crayons, no sheet is made. Nor is one made for a picture with no filled shapes in view, or with no room for any problem.
-- Every shard needs room for the longest problem of the chosen kinds. It's printed at about 9 to 12 points, on one line, or as a column where that allows larger print.
+- If the allowed problems have fewer different answers than the picture has crayons, no sheet is made. Nor is one made for a picture with no filled shapes in view, or with no room for any problem.
+- Each entry of `--problems` is a kind that needs a problem of its own, so `multiply:12,multiply:5` with `--tables 12` is a wrong command. For rule 11, entries that differ only in their limits count as one kind.
+- `--tables` may have spaces around its commas, and `7-7` means 7. A message names all the tables and kinds that have no problem.
+- Every shard needs room for the longest number that can come up left of the sign, together with the longest that can come up right of it. A problem is printed at about 9 to 12 points, on one line, or as a column where that allows larger print.
 - A shard under 40% of the usual size also joins a neighbor of its color, even if a label would fit.
 - `--shards` is a target. There are fewer if labels wouldn't fit in shards that small, and more if the picture has more patches of color.
 - Where no shape covers the picture, it's white. White shards get problems too, and the legend says "leave white".
 - The teacher is told when several colors become one crayon. The paper counts as one of them, if a patch of it over about a millimeter wide is bare.
 - A circle or an ellipse becomes a polygon with 12 sides, a rectangle's rounded corners become square, and a partly transparent shape becomes solid. What's outside the `viewBox` is cut off.
 - A shape that `display`, `visibility` or an opacity of zero hides in a browser is left out, and isn't refused for anything that it uses. A `<use>` is refused even so, unless `display` or `opacity` hides it, since what it refers to may show.
+- Harmless SVG that isn't read is refused, with the line and the reason. That includes `width="100%"`, `currentColor` and a link around a shape.
+- A picture keeps the shape of its `viewBox`, even with `preserveAspectRatio="none"`.
+- A faulty file, such as one with `FILL="red"` or a doubled comma, may be read as it was probably meant.
 - Only `<g>` may hold shapes, and an element with `systemLanguage` or `requiredExtensions` is refused.
 - An entity that only names a namespace is allowed.
 - A transform on `<svg>` itself is refused, unless it changes nothing.

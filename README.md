@@ -22,6 +22,14 @@ The default is `add,subtract`, in about 80 shards. The exit code is 1 if no shee
 ## Pictures
 A picture is an SVG file with a `viewBox`, like those in pictures/. It may have `polygon`, `polyline`, `rect`, `circle`, `ellipse`, and `path` with straight lines, in groups and with transforms. Each needs a plain `fill`, which becomes one of 21 crayons, and so does a plain `background` in the style of `<svg>`. Strokes and their markers are ignored. Curves, text, gradients, filters, blending, masks, style sheets and XML entities are refused. So is a shape that's moved or sized by CSS, as with `transform-origin` or a `transform` in its `style`. Large, angular shapes on a colored background hide best. A detail narrower than about a centimeter comes already filled.
 
+Six rare features are beyond the program's limits, and are misread with no message:
+- a default from `<!ATTLIST>`
+- an element whose default namespace isn't SVG's
+- `display:contents`
+- a hidden shape that an animation shows
+- a declaration inside a quoted string in a style
+- a tag inside a processing instruction
+
 ## Colors
 A color's spread is the largest of its red, green and blue values, from 0 to 255, less the smallest. The rule is the same however the color is written.
 - A color with a spread of 16 or less is a gray. It becomes black if the average of its three values is under 80, white if that's 224 or more, and gray otherwise.
