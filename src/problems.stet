@@ -41,6 +41,20 @@ pub spec fn Kind.allows(self, problem: Problem) -> Bool {
   }
 }
 
+// Returns the problem of this kind that has these numbers beside its sign, if there is one.
+pub fn Kind.problem(self, left: Int, right: Int) -> Problem? {
+  (a, b) = (try Number.of(left), try Number.of(right))
+  (answer, least_limit) = match @operation {
+    :add => (a + b, a + b)
+    :subtract => (a - b, a)
+    :multiply => (a * b, max(a, b))
+    :divide => if a % b == 0 { (a / b, max(a / b, b)) } else { return none }
+  }
+
+  if answer < 1 or least_limit > @limit { return none }
+  Problem { left: a, operation: @operation, right: b, answer }
+}
+
 // The largest numbers that may stand to the left and to the right of the sign.
 pub data Operands { left: Int, right: Int }
 
