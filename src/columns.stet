@@ -15,3 +15,13 @@ pub spec fn some_larger_below(top: Int, bottom: Int) -> Bool {
 pub fn borrows(top: Size, bottom: Size) -> Bool {
   bottom > 0 and (bottom % 10 > top % 10 or borrows(top / 10, bottom / 10))
 }
+
+// Counts the numbers from 0 up to, but not including, `end` that come off `top` with no borrowing.
+pub fn count_not_borrowing(top: Size, end: Size) -> Int {
+  if end == 0 { return 0 }
+
+  // Each full run of ten numbers has the same last digits to choose from.
+  last_digits = top % 10 + 1
+  in_last_run = if borrows(top / 10, end / 10) { 0 } else { min(end % 10, last_digits) }
+  count_not_borrowing(top / 10, end / 10) * last_digits + in_last_run
+}
