@@ -4,11 +4,11 @@ import random
 // No number on a sheet is larger than this, so that a problem can fit in a shard.
 pub type Number = Int where 1 <= it <= 10_000
 
-pub table Operation | sign: Str | usual_limit: Int | max_limit: Int {
-  add               | "+"       | 20               | 10_000
-  subtract          | "−"       | 20               | 10_000
-  multiply          | "×"       | 10               | 100
-  divide            | "÷"       | 10               | 100
+pub table Operation | sign: Str | usual_limit: Int | max_limit: Int | has_tables: Bool {
+  add               | "+"       | 20               | 10_000         | false
+  subtract          | "−"       | 20               | 10_000         | false
+  multiply          | "×"       | 10               | 100            | true
+  divide            | "÷"       | 10               | 100            | true
 }
 
 pub type Problem {

@@ -1,7 +1,8 @@
 // A slow, plain model of which problems are allowed. It uses none of the program's own arithmetic.
 import random
+import ./choices { Choices }
 import ./focus { Focus, Regroup, Table }
-import ./problems { Kind, Operation, Problem }
+import ./problems { Kind, Kinds, Operation, Problem }
 
 pub data Sum { left: Int, operation: Operation, right: Int, answer: Int }
 
@@ -55,10 +56,26 @@ pub fn all_allowed(kind: Kind, focus: Focus) -> List<Sum> {
   sums.filter(sum => sum.suits(focus))
 }
 
+pub fn all_chosen(choices: Choices) -> Set<Sum> {
+  Set.of(choices.kinds.flat_map(kind => all_allowed(kind, choices.focus)))
+}
+
 pub fn random_focus(edit rng: random.Rng) -> Focus {
   var focus = Focus {}
   for _ in 0..rng.below(3) { focus.tables.push_unique(rng.between(1, 12)) }
   if rng.chance(0.7) { focus.regroup = Regroup.all[rng.below(2)] }
   if rng.chance(0.6) { focus.smallest = rng.between(1, 9) }
   focus
+}
+
+pub fn random_kinds(edit rng: random.Rng) -> Kinds {
+  List.filled_by(rng.between(1, 3), _ => {
+    Kind { operation: Operation.all[rng.below(4)], limit: rng.between(2, 24) }
+  })
+}
+
+pub fn random_choices(edit rng: random.Rng) -> Choices {
+  loop {
+    return Choices(random_kinds(edit rng), random_focus(edit rng)) catch _ { continue }
+  }
 }
