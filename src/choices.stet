@@ -1,7 +1,8 @@
 // All that the teacher chose about the problems: their kinds, and the focus that narrows them.
+import random
 import ./focus { Focus, Table }
 import ./pool { Pool }
-import ./problems { Kind, Kinds, Operation }
+import ./problems { Kind, Kinds, Operands, Operation, Problem }
 
 // Each kind has at least one allowed problem, and so does each table.
 pub type Choices { pub readonly kinds: Kinds, pub readonly focus: Focus }
@@ -35,8 +36,16 @@ pub fn Conflict.message(self) -> Text {
   }
 }
 
+pub spec fn Choices.allows(self, problem: Problem) -> Bool {
+  @focus.allows(problem) and any kind in @kinds { kind.allows(problem) }
+}
+
 // Each allowed problem is in just one of these, since a higher limit allows all that a lower does.
 fn Choices.pools(self) -> List<Pool> {
+  claim every problem: Problem {
+    @allows(problem) == any pool in result { pool.has(problem) }
+  }
+
   var pools = List<Pool>()
   for operation in Operation.all {
     alike = @kinds.filter(kind => kind.operation == operation)
@@ -50,3 +59,50 @@ fn Choices.pools(self) -> List<Pool> {
 pub fn Choices.problem_count(self) -> Int { @pools().sum(pool => pool.problem_count()) }
 
 pub fn Choices.answer_count(self) -> Int { Set.of(@pools().flat_map(pool => pool.answers())).size }
+
+// Some allowed problem has numbers that are at least this large.
+spec fn Choices.reach(self, left: Int, right: Int) -> Bool {
+  any problem: Problem {
+    @allows(problem) and problem.left >= left and problem.right >= right
+  }
+}
+
+pub fn Choices.largest_operands(self) -> Operands {
+  claim every problem: Problem {
+    if @allows(problem) { result.cover(problem) }
+  }
+
+  // Neither is larger than it has to be, or shards that have room would come filled.
+  claim @reach(result.left, 1) and @reach(1, result.right)
+
+  var largest = Operands { left: 1, right: 1 }
+  for pool in @pools() {
+    largest.left = max(largest.left, pool.with_largest_left().left)
+    largest.right = max(largest.right, pool.with_largest_right().right)
+  }
+
+  largest
+}
+
+// Returns about `size` allowed problems, shared evenly among the kinds. However rare some answers
+// are, they have `answer_count` different ones, or else all that there are.
+pub fn Choices.sample(self, size: Size, answer_count: Size, edit rng: random.Rng) -> List<Problem> {
+  claim every problem in result { @allows(problem) }
+
+  var sample = List<Problem>()
+  for kind in @kinds {
+    sample.extend(Pool { kind, focus: @focus }.draw(size.ceil_div(@kinds.size), edit rng))
+  }
+
+  var answers = Set.of(sample.map(problem => Int(problem.answer)))
+  for pool in @pools() {
+    for answer in pool.answers() {
+      if answers.size >= answer_count or answers.has(answer) { continue }
+      answers.add(answer)
+      sample.push(pool.draw_with(answer, edit rng))
+    }
+  }
+
+  rng.shuffle(edit sample)
+  sample
+}

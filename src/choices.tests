@@ -1,4 +1,3 @@
-import random
 import ./problems
 import ./workbook
 
@@ -39,4 +38,31 @@ test "the counts are those of a plain list of the problems" (seed: Int) {
   listed = workbook.all_chosen(choices)
   expect choices.problem_count() == listed.size
   expect choices.answer_count() == Set.of(listed.map(sum => sum.answer)).size
+}
+
+// Larger numbers than these would have shards come filled that have room.
+test "the room that's asked for is for the largest numbers that can come up" {
+  kinds =
+    problems.parse_kinds(each("add:10", "subtract:10", "multiply:4", "divide:4", "add:10,divide:4"))
+  var rng = random.new(1), drawn = List<Problem>()
+  for i in 0..1000 { drawn.push(kinds[i % kinds.size].draw(edit rng)) }
+
+  largest = Choices(kinds).largest_operands()
+  expect drawn.map(problem => Int(problem.left)).max() == largest.left
+  expect drawn.map(problem => Int(problem.right)).max() == largest.right
+}
+
+test "narrower choices only ask for room for the numbers that are left" (seed: Int) {
+  var rng = random.new(seed)
+  choices = workbook.random_choices(edit rng)
+  (listed, largest) = (workbook.all_chosen(choices), choices.largest_operands())
+  expect listed.map(sum => sum.left).max() == largest.left
+  expect listed.map(sum => sum.right).max() == largest.right
+}
+
+test "a sample has as many answers as are asked for, or all that there are" {
+  var rng = random.new(1)
+  (asked, found) = each((10, 10), (19, 19), (50, 19))
+  sample = choose("add:22", Focus { smallest: 2 }).sample(1, asked, edit rng)
+  expect Set.of(sample.map(problem => problem.answer)).size == found
 }

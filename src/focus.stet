@@ -37,6 +37,8 @@ fn Focus.accepts(self, problem: Problem) -> Bool {
   }
 }
 
+pub fn Focus.is_given(self) -> Bool { self != Focus {} }
+
 pub fn Focus.least(self) -> Number { @smallest else 1 }
 
 fn Focus.accepts_taking(self, top: Number, bottom: Number) -> Bool {

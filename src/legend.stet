@@ -1,10 +1,14 @@
 // Gives each crayon a range of answers, and deals out problems whose answers select the right one.
 import random
+import ./choices { Choices }
 import ./crayons { Crayon }
 import ./problems { Kinds, Problem }
 
 // The ranges are fitted to this many problems of each kind, so that the kinds are evenly mixed.
 const sample_size = 1000
+
+// With a focus, the kinds share this many, so that a long list of kinds isn't slow to deal from.
+const focused_sample_size = 4000
 
 const legend_tries = 16
 
@@ -45,28 +49,20 @@ pub data Deal { legend: Legend, problems: List<Problem> }
 pub data TooFewAnswers { answer_count: Int, crayon_count: Int }
 
 // Returns a legend, and a problem for each item of `wanted` whose answer selects that crayon.
-pub fn deal(wanted: [Crayon], kinds: Kinds, edit rng: random.Rng) -> Deal {
+pub fn deal(wanted: [Crayon], choices: Choices, edit rng: random.Rng) -> Deal {
   claim if succeeds {
     result.problems.size == wanted.size
       and every i in 0..wanted.size { result.legend.selects(result.problems[i].answer, wanted[i]) }
   }
 
   claim if succeeds {
-    every problem in result.problems {
-      any kind in kinds { kind.allows(problem) }
-    }
+    every problem in result.problems { choices.allows(problem) }
   }
 
   // The class isn't asked for a crayon that no problem needs.
   claim if succeeds { result.legend.only_lists(wanted) }
 
-  var sample = draw_sample(kinds, sample_size, edit rng)
-
-  // A sample can miss a rare answer, such as 2 among the sums to 22, when every answer is needed.
-  if Set.of(sample.map(problem => problem.answer)).size < Set.of(wanted).size {
-    sample = draw_sample(kinds, 20 * sample_size, edit rng)
-  }
-
+  sample = sample_for(wanted, choices, edit rng)
   legend = choose_legend(sample, wanted, edit rng)
   var problems = List<Problem>(), uses = Map<Problem, Int>()
   for crayon in wanted {
@@ -76,6 +72,24 @@ pub fn deal(wanted: [Crayon], kinds: Kinds, edit rng: random.Rng) -> Deal {
   }
 
   Deal { legend, problems }
+}
+
+fn sample_for(wanted: [Crayon], choices: Choices, edit rng: random.Rng) -> List<Problem> {
+  claim every problem in result { choices.allows(problem) }
+
+  if choices.focus.is_given() {
+    return choices.sample(focused_sample_size, wanted.size, edit rng)
+  }
+
+  // Drawing these any other way would change the sheet that a teacher's seed gives.
+  sample = draw_sample(choices.kinds, sample_size, edit rng)
+
+  // A sample can miss a rare answer, such as 2 among the sums to 22, when every answer is needed.
+  if Set.of(sample.map(problem => problem.answer)).size < Set.of(wanted).size {
+    return draw_sample(choices.kinds, 20 * sample_size, edit rng)
+  }
+
+  sample
 }
 
 fn draw_sample(kinds: Kinds, size: Int, edit rng: random.Rng) -> List<Problem> {

@@ -1,8 +1,10 @@
+import ./focus { Focus }
 import ./problems
+import ./workbook
 
-fn deal_for(wanted: [Crayon], kinds: Str, seed: Int = 1) -> Deal {
+fn deal_for(wanted: [Crayon], kinds: Str, seed: Int = 1, focus: Focus = Focus {}) -> Deal {
   var rng = random.new(seed)
-  deal(wanted, problems.parse_kinds(kinds), edit rng)
+  deal(wanted, Choices(problems.parse_kinds(kinds), focus), edit rng)
 }
 
 fn crayons_for(legend: Legend, answer: Int) -> List<Crayon> {
@@ -47,4 +49,29 @@ test "a rare answer counts, even if the first sample misses it" {
   }) else panic("about one sample in 80 has no 1 + 1")
 
   expect deal_for(Crayon.all, "add:22", seed).legend.bands.size == 21
+}
+
+test "a deal keeps to the choices, and only fails if they truly have too few answers" (
+  wanted: List<Crayon>,
+  seed: Int,
+) {
+  var rng = random.new(seed)
+  choices = workbook.random_choices(edit rng)
+  listed = workbook.all_chosen(choices)
+  (answer_count, crayon_count) = (Set.of(listed.map(sum => sum.answer)).size, Set.of(wanted).size)
+  if answer_count < crayon_count {
+    expect deal(wanted, choices, edit rng) fails TooFewAnswers { answer_count, crayon_count }
+    return
+  }
+
+  dealt = deal(wanted, choices, edit rng)
+  for i, problem in dealt.problems {
+    expect listed.has(workbook.sum_of(problem))
+    expect crayons_for(dealt.legend, problem.answer) == [wanted[i]]
+  }
+}
+
+test "a kind with few problems is mixed evenly with one that has millions" {
+  dealt = deal_for(List.filled(60, Crayon.blue), "add:10000,multiply", focus: Focus { smallest: 2 })
+  expect 20 <= dealt.problems.count(problem => problem.operation == :multiply) <= 40
 }

@@ -2,6 +2,7 @@
 import cli
 import io
 import system
+import ./choices { Choices }
 import ./legend { TooFewAnswers }
 import ./page { Paper }
 import ./picture { Picture }
@@ -107,8 +108,15 @@ fn run(options: Options) {
     fail stop(:bad_command, "--problems: {e.message()}")
   }
 
+  choices = Choices(kinds) catch e { fail stop(:bad_command, e.message()) }
   picture = load_picture(options.picture.path(), options.picture.text())
-  request = Request { kinds, shard_count: options.shards, paper: options.paper, seed: options.seed }
+  request = Request {
+    choices,
+    shard_count: options.shards,
+    paper: options.paper,
+    seed: options.seed,
+  }
+
   made = make_worksheet(picture, request)
   sheet: Path = options.sheet?.path() else "sheet.svg"
   key: Path = options.key?.path() else "key.svg"

@@ -5,7 +5,11 @@ import ./columns
 import ./focus { Focus }
 import ./problems { Kind, Number, Problem }
 
-pub data Pool { kind: Kind, focus: Focus }
+pub data Pool { kind: Kind, focus: read Focus }
+
+pub spec fn Pool.has(self, problem: Problem) -> Bool {
+  @kind.allows(problem) and @focus.allows(problem)
+}
 
 pub fn Pool.problem_count(self) -> Int { @counts().sum() }
 
@@ -78,6 +82,8 @@ fn Pool.problem_with(self, answer: Number, right: Number) -> Problem? {
 
 // Each problem is equally likely. The pool can't be empty.
 pub fn Pool.draw(self, count: Size, edit rng: random.Rng) -> List<Problem> {
+  claim every problem in result { @has(problem) }
+
   var total = 0, totals = List<Int>()
   for each in @counts() {
     total += each
@@ -96,9 +102,53 @@ pub fn Pool.draw(self, count: Size, edit rng: random.Rng) -> List<Problem> {
 // An answer with few problems takes many tries, but is seldom asked for.
 pub fn Pool.draw_with(self, answer: Number, edit rng: random.Rng) -> Problem {
   require answer <= @answer_limit() and @count_with(answer) > 0
+  claim @has(result) and result.answer == answer
 
   (low, high) = @right_range(answer)
   loop {
     if @problem_with(answer, rng.between(low, high)) is some(problem) { return problem }
   }
+}
+
+// This search and the next start from the top, where a number has few partners to try. The pool
+// can't be empty.
+pub fn Pool.with_largest_left(self) -> Problem {
+  claim @has(result)
+  claim every problem: Problem {
+    if @has(problem) { problem.left <= result.left }
+  }
+
+  (least, limit) = (@focus.least(), @kind.limit)
+  highest_left = if @kind.operation == :divide { limit * limit } else { limit }
+  for left in reverse least..highest_left + 1 {
+    highest_right = if @kind.operation == :add { limit - left } else { limit }
+    for right in least..highest_right + 1 {
+      if @focus.problem(@kind, left, right) is some(problem) { return problem }
+    }
+  }
+
+  panic("the pool isn't empty")
+}
+
+pub fn Pool.with_largest_right(self) -> Problem {
+  claim @has(result)
+  claim every problem: Problem {
+    if @has(problem) { problem.right <= result.right }
+  }
+
+  (least, limit) = (@focus.least(), @kind.limit)
+  for right in reverse least..limit + 1 {
+    (low, high) = match @kind.operation {
+      :add => (least, limit - right)
+      :subtract => (right + 1, limit)
+      :multiply => (least, limit)
+      :divide => (right, limit * right)
+    }
+
+    for left in low..high + 1 {
+      if @focus.problem(@kind, left, right) is some(problem) { return problem }
+    }
+  }
+
+  panic("the pool isn't empty")
 }

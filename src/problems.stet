@@ -62,61 +62,6 @@ pub fn Operands.cover(self, problem: Problem) -> Bool {
   problem.left <= @left and problem.right <= @right
 }
 
-// Some problem of this kind has numbers that are at least this large.
-spec fn Kind.reaches(self, left: Int, right: Int) -> Bool {
-  any problem: Problem {
-    @allows(problem) and problem.left >= left and problem.right >= right
-  }
-}
-
-pub fn largest_operands(kinds: Kinds) -> Operands {
-  claim every problem: Problem {
-    every kind in kinds {
-      if kind.allows(problem) { result.cover(problem) }
-    }
-  }
-
-  // Neither is larger than it has to be, or shards that have room would come filled.
-  claim any kind in kinds { kind.reaches(result.left, 1) }
-  claim any kind in kinds { kind.reaches(1, result.right) }
-
-  var largest = Operands { left: 1, right: 1 }
-  for kind in kinds {
-    proof reaches_largest(kind)
-    (left, right) = match kind.operation {
-      :add => (kind.limit - 1, kind.limit - 1)
-      :subtract => (kind.limit, kind.limit - 1)
-      :multiply => (kind.limit, kind.limit)
-      :divide => (kind.limit * kind.limit, kind.limit)
-    }
-
-    largest = Operands { left: max(largest.left, left), right: max(largest.right, right) }
-  }
-
-  largest
-}
-
-// Gives the prover the problems with the largest numbers.
-proof fn reaches_largest(kind: Kind) {
-  claim kind.reaches(1, 1) and match kind.operation {
-    :add => kind.reaches(kind.limit - 1, 1) and kind.reaches(1, kind.limit - 1)
-    :subtract => kind.reaches(kind.limit, 1) and kind.reaches(1, kind.limit - 1)
-    :multiply => kind.reaches(kind.limit, 1) and kind.reaches(1, kind.limit)
-    :divide => kind.reaches(kind.limit * kind.limit, 1) and kind.reaches(1, kind.limit)
-  }
-
-  (operation, n) = (kind.operation, kind.limit)
-  match operation {
-    :add => {
-      prove kind.allows(Problem { left: n - 1, operation, right: 1, answer: n })
-      prove kind.allows(Problem { left: 1, operation, right: n - 1, answer: n })
-    }
-    :subtract => prove kind.allows(Problem { left: n, operation, right: n - 1, answer: 1 })
-    :multiply => prove kind.allows(Problem { left: n, operation, right: n, answer: n * n })
-    :divide => prove kind.allows(Problem { left: n * n, operation, right: n, answer: n })
-  }
-}
-
 pub fn Kind.draw(self, edit rng: random.Rng) -> Problem {
   claim @allows(result)
 

@@ -28,14 +28,3 @@ test "kinds are read with their limits" {
   expect parse_kinds(each("add:", "add:1", "add:10001", "add:x")) fails :bad_limit(:add)
   expect parse_kinds("multiply:101") fails :bad_limit(:multiply)
 }
-
-// Larger numbers than these would have shards come filled that have room.
-test "the room that's asked for is for the largest numbers that can come up" {
-  kinds = parse_kinds(each("add:10", "subtract:10", "multiply:4", "divide:4", "add:10,divide:4"))
-  var rng = random.new(1), drawn = List<Problem>()
-  for i in 0..1000 { drawn.push(kinds[i % kinds.size].draw(edit rng)) }
-
-  largest = largest_operands(kinds)
-  expect drawn.map(problem => Int(problem.left)).max() == largest.left
-  expect drawn.map(problem => Int(problem.right)).max() == largest.right
-}

@@ -1,20 +1,20 @@
 // Makes a worksheet from a picture: its shards, their problems, and the legend that links them.
 import random
 import ./audit
+import ./choices { Choices }
 import ./crayons { Crayon }
 import ./labels { Label }
 import ./legend { Legend }
 import ./outlines
 import ./page { Page, Paper }
 import ./picture { Picture }
-import ./problems { Kinds }
 import ./shards { Shard }
 import ./shatter
 
 pub type ShardCount = Int where it >= 1
 
 pub data Request {
-  kinds: Kinds,
+  choices: Choices,
   shard_count: ShardCount = 80,
   paper: Paper = :letter,
   seed: Int = 1,
@@ -30,12 +30,11 @@ pub fn Worksheet.shards(self) -> List<Shard> { @cells.map(cell => cell.shard) }
 // No shard has room for a problem.
 pub data NoRoom {}
 
-pub spec fn is_sound(cell: Cell, legend: Legend, kinds: Kinds) -> Bool {
-  label =
-    cell.label else return labels.lacks_room(cell.shard.region, problems.largest_operands(kinds))
+pub spec fn is_sound(cell: Cell, legend: Legend, choices: Choices) -> Bool {
+  label = cell.label else return labels.lacks_room(cell.shard.region, choices.largest_operands())
   legend.selects(label.problem.answer, cell.shard.crayon)
     and outlines.is_inside(label.box(), cell.shard.region)
-    and any kind in kinds { kind.allows(label.problem) }
+    and choices.allows(label.problem)
 }
 
 // Each crayon in the legend is that of a shard with a problem.
@@ -47,7 +46,7 @@ spec fn Worksheet.lists_only_needed(self) -> Bool {
 
 pub fn make(picture: Picture, request: Request) -> Worksheet {
   claim if succeeds {
-    every cell in result.cells { is_sound(cell, result.legend, request.kinds) }
+    every cell in result.cells { is_sound(cell, result.legend, request.choices) }
   }
 
   claim if succeeds {
@@ -69,7 +68,7 @@ pub fn make(picture: Picture, request: Request) -> Worksheet {
   crayon_count = Set.of(picture.shapes.map(shape => shape.paint.crayon) + [Crayon.white]).size
   layout = page.lay_out(request.paper, picture.aspect, crayon_count)
   framed = picture.framed(layout.frame)
-  largest = problems.largest_operands(request.kinds)
+  largest = request.choices.largest_operands()
   frame_area = F64(layout.frame.width() * layout.frame.height())
   usual_area = max(frame_area / F64(request.shard_count), labels.least_usual_area(largest))
   pieces = shatter.shatter(
@@ -78,7 +77,7 @@ pub fn make(picture: Picture, request: Request) -> Worksheet {
     region => labels.roomy_setting(region, largest) is not none,
     edit rng,
   )
-  made = label_shards(layout, pieces, request.kinds, edit rng)
+  made = label_shards(layout, pieces, request.choices, edit rng)
 
   all = made.shards()
   filled = made.cells.filter(cell => cell.label is none).map(cell => cell.shard)
@@ -89,14 +88,19 @@ pub fn make(picture: Picture, request: Request) -> Worksheet {
   made
 }
 
-fn label_shards(layout: Page, pieces: [Shard], kinds: Kinds, edit rng: random.Rng) -> Worksheet {
+fn label_shards(
+  layout: Page,
+  pieces: [Shard],
+  choices: Choices,
+  edit rng: random.Rng,
+) -> Worksheet {
   claim if succeeds {
-    every cell in result.cells { is_sound(cell, result.legend, kinds) }
+    every cell in result.cells { is_sound(cell, result.legend, choices) }
   }
 
   claim if succeeds { result.page == layout and result.lists_only_needed() }
 
-  largest = problems.largest_operands(kinds)
+  largest = choices.largest_operands()
   var cells = List<Cell>(), roomy = List<(Shard, labels.Setting)>()
   for shard in pieces {
     invariant every cell in cells {
@@ -116,10 +120,10 @@ fn label_shards(layout: Page, pieces: [Shard], kinds: Kinds, edit rng: random.Rn
 
   if roomy.is_empty() { fail NoRoom {} }
 
-  dealt = legend.deal(roomy.map(each => each.0.crayon), kinds, edit rng)
+  dealt = legend.deal(roomy.map(each => each.0.crayon), choices, edit rng)
   for i, (shard, setting) in roomy {
     // The filled cells are sound whatever the legend is, and each label keeps them all so.
-    invariant every cell in cells { is_sound(cell, dealt.legend, kinds) }
+    invariant every cell in cells { is_sound(cell, dealt.legend, choices) }
 
     invariant every j in 0..i {
       any cell in cells {

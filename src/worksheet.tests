@@ -1,11 +1,12 @@
 import ./drawings { Drawing }
 import ./printout { Printout, Wax, expect_solvable, read_printout, sides }
+import ./problems
 import ./svg_reader
 import ./svg_writer
 
 fn make_from(body: Str, kinds: Str = "add", view: Str = "0 0 100 100") -> Worksheet {
   picture = svg_reader.read_picture("<svg viewBox='{view}'>{body}</svg>")
-  make(picture, Request { kinds: problems.parse_kinds(kinds) })
+  make(picture, Request { choices: Choices(problems.parse_kinds(kinds)) })
 }
 
 test "a speck comes filled, and its crayon stays out of the legend" {
@@ -102,7 +103,7 @@ test "any polygons on a grid give a sheet that colors in as they do" (
 
   _ = expect_faithful(
     Drawing { corner: (0.0, 0.0), size: (10.0, 10.0), figures },
-    Request { kinds: problems.parse_kinds("add,divide"), shard_count, seed },
+    Request { choices: Choices(problems.parse_kinds("add,divide")), shard_count, seed },
   )
 }
 
@@ -128,7 +129,9 @@ fn expect_faithful_at_random(seed: Int) {
   drawing = drawings.random_drawing(edit rng)
   limits = random_limits(edit rng)
   sheet = expect_faithful(drawing, Request {
-    kinds: problems.parse_kinds(limits.map(((name, limit)) => "{name}:{limit}").join(",")),
+    choices: Choices(
+      problems.parse_kinds(limits.map(((name, limit)) => "{name}:{limit}").join(","))
+    ),
     shard_count: rng.between(1, 100),
     paper: Paper.all[rng.below(Paper.all.size)],
     seed,
