@@ -60,6 +60,60 @@ pub fn Choices.problem_count(self) -> Int { @pools().sum(pool => pool.problem_co
 
 pub fn Choices.answer_count(self) -> Int { Set.of(@pools().flat_map(pool => pool.answers())).size }
 
+// There's one table, and it's only multiplied or only divided by. So each answer has one fact.
+pub fn Choices.is_one_table(self) -> Bool {
+  @focus.tables.size == 1
+    and (@kinds.all(kind => kind.operation == :multiply)
+      or @kinds.all(kind => kind.operation == :divide))
+}
+
+// Returns one problem for each allowed fact of the table.
+pub fn Choices.facts(self) -> List<Problem> {
+  require @is_one_table()
+  claim every fact in result { @allows(fact) }
+  claim every later in 0..result.size {
+    every earlier in 0..later { not result[earlier].is_same_fact(result[later]) }
+  }
+
+  claim every problem: Problem {
+    if @allows(problem) {
+      any fact in result { fact.is_same_fact(problem) }
+    }
+  }
+
+  (kind, table) = (@pools()[0].kind, @focus.tables[0])
+  var facts = List<Problem>()
+  for times in 1..kind.limit + 1 {
+    left = if kind.operation == :divide { times * table } else { times }
+    if @focus.problem(kind, left, table) is some(fact) { facts.push(fact) }
+  }
+
+  facts
+}
+
+// A sheet with this many problems has to have every fact.
+pub fn Choices.needs_every_fact(self, problem_count: Int) -> Bool {
+  @is_one_table() and @facts().size <= problem_count
+}
+
+pub spec fn Choices.is_covered_by(self, problems: [Problem]) -> Bool {
+  every allowed: Problem {
+    if @allows(allowed) {
+      any problem in problems { problem.is_same_fact(allowed) }
+    }
+  }
+}
+
+// Whether a sheet with these problems leaves out a fact that it has to have.
+pub fn Choices.misses_a_fact(self, problems: [Problem]) -> Bool {
+  claim if not result and @is_one_table() and @facts().size <= problems.size {
+    @is_covered_by(problems)
+  }
+
+  @needs_every_fact(problems.size)
+    and not @facts().all(fact => problems.any(problem => problem.is_same_fact(fact)))
+}
+
 // Some allowed problem has numbers that are at least this large.
 spec fn Choices.reach(self, left: Int, right: Int) -> Bool {
   any problem: Problem {

@@ -66,3 +66,12 @@ test "a sample has as many answers as are asked for, or all that there are" {
   sample = choose("add:22", Focus { smallest: 2 }).sample(1, asked, edit rng)
   expect Set.of(sample.map(problem => problem.answer)).size == found
 }
+
+test "a sheet only misses a fact if it has problems enough for them all" {
+  nines = choose("multiply", Focus { tables: [9], smallest: 9 })
+  (factors, misses) =
+    each(([(9, 9), (9, 10)], false), ([(10, 9), (9, 9)], false), ([(10, 9), (9, 10)], true))
+  dealt = factors.filter_map(((left, right)) => nines.kinds[0].problem(left, right))
+  expect nines.misses_a_fact(dealt) == misses
+  expect not nines.misses_a_fact(dealt[..1])
+}

@@ -63,11 +63,13 @@ pub fn deal(wanted: [Crayon], choices: Choices, edit rng: random.Rng) -> Deal {
   claim if succeeds { result.legend.only_lists(wanted) }
 
   sample = sample_for(wanted, choices, edit rng)
-  legend = choose_legend(sample, wanted, edit rng)
-  var problems = List<Problem>(), uses = Map<Problem, Int>()
+  legend = choose_legend(sample, wanted, choices.needs_every_fact(wanted.size), edit rng)
+  is_one_table = choices.is_one_table()
+  var problems = List<Problem>(), uses = Map<Problem, Int>(), fact_uses = Map<Int, Int>()
   for crayon in wanted {
-    problem = least_used(sample, legend, crayon, uses)
+    problem = least_used(sample, legend, crayon, uses, fact_uses)
     uses.increment(problem)
+    if is_one_table { fact_uses.increment(problem.answer) }
     problems.push(problem)
   }
 
@@ -102,24 +104,34 @@ fn draw_sample(kinds: Kinds, size: Int, edit rng: random.Rng) -> List<Problem> {
   sample
 }
 
-// A problem only comes up twice once all of its crayon's problems have been used.
+// A problem only comes up twice once all of its crayon's problems have been used. Ties go by
+// `fact_uses`, which counts a table's facts by their answers, so a new fact comes before 8 × 7
+// follows 7 × 8.
 fn least_used(
   sample: [Problem],
   legend: Legend,
   crayon: Crayon,
   uses: Map<Problem, Int>,
+  fact_uses: Map<Int, Int>,
 ) -> Problem {
   claim sample.has(result) and legend.selects(result.answer, crayon)
 
   band = legend.bands.first_where(each => each.crayon == crayon)
     else panic("every wanted crayon has a range")
-  sample.filter(problem => band.has(problem.answer)).min_by(problem => uses.get(problem) else 0)
+  sample
+      .filter(problem => band.has(problem.answer))
+      .min_by(problem => (uses.get(problem) else 0, fact_uses.get(problem.answer) else 0))
     else panic("every range has an answer from the sample")
 }
 
 // Returns the one of a few random legends that needs the fewest problems repeated. With sums to 10,
 // say, a sky that got the answers 2 to 4 would have only six problems to share.
-fn choose_legend(sample: [Problem], wanted: [Crayon], edit rng: random.Rng) -> Legend {
+fn choose_legend(
+  sample: [Problem],
+  wanted: [Crayon],
+  needs_every_answer: Bool,
+  edit rng: random.Rng,
+) -> Legend {
   claim if succeeds { result.only_lists(wanted) }
 
   answers = sample.map(problem => Int(problem.answer)).sorted()
@@ -130,7 +142,7 @@ fn choose_legend(sample: [Problem], wanted: [Crayon], edit rng: random.Rng) -> L
   // tie. Where answers are scarce, the busy crayons need them more.
   for extra_weight in [4, 0] {
     for _ in 0..legend_tries {
-      legends.push(divide_answers(answers, wanted, extra_weight, edit rng))
+      legends.push(divide_answers(answers, wanted, extra_weight, needs_every_answer, edit rng))
     }
   }
 
@@ -146,6 +158,7 @@ fn divide_answers(
   answers: [Int],
   wanted: [Crayon],
   extra_weight: Size,
+  needs_every_answer: Bool,
   edit rng: random.Rng,
 ) -> Legend {
   claim if succeeds { result.only_lists(wanted) }
@@ -157,15 +170,21 @@ fn divide_answers(
     fail TooFewAnswers { answer_count: distinct.size, crayon_count: crayons.size }
   }
 
-  weights = crayons.map(crayon => wanted.count(each => each == crayon) + extra_weight)
+  shard_counts = crayons.map(crayon => wanted.count(each => each == crayon))
+  weights = shard_counts.map(count => count + extra_weight)
   var legend = Legend { bands: [] }, taken = 0
   for i, crayon in crayons {
     fair_high = answers[(answers.size * weights[..i + 1].sum()).ceil_div(weights.sum()) - 1]
 
     // It takes at least one answer, and leaves at least one for each crayon after it.
-    taken = distinct
-      .partition_point(answer => answer <= fair_high)
-      .clamp(taken + 1, distinct.size - (crayons.size - 1 - i))
+    var least = taken + 1, most = distinct.size - (crayons.size - 1 - i)
+    if needs_every_answer {
+      // Neither it nor the crayons after it can have more answers than shards.
+      least = max(least, distinct.size - shard_counts[i + 1..].sum())
+      most = min(most, taken + shard_counts[i])
+    }
+
+    taken = distinct.partition_point(answer => answer <= fair_high).clamp(least, most)
     low = if legend.bands.last() is some(before) { before.high + 1 } else { distinct[0] }
 
     // allow(slow-guard): there are only as many bands as crayons.

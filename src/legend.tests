@@ -75,3 +75,33 @@ test "a kind with few problems is mixed evenly with one that has millions" {
   dealt = deal_for(List.filled(60, Crayon.blue), "add:10000,multiply", focus: Focus { smallest: 2 })
   expect 20 <= dealt.problems.count(problem => problem.operation == :multiply) <= 40
 }
+
+// Some crayons have one shard and others have most, and often there's no problem to spare.
+test "one table of one kind has all its facts dealt, if there are that many problems" (seed: Int) {
+  var rng = random.new(seed)
+  (name, limit) = (each("multiply", "divide"), rng.between(2, 24))
+  table = rng.between(1, limit)
+  choices = Choices(problems.parse_kinds("{name}:{max(table, 2)},{name}:{limit}"), Focus {
+    tables: [table],
+    smallest: rng.between(1, table),
+  })
+
+  facts = Set.of(workbook.all_chosen(choices).map(sum => sum.fact()))
+  var wanted = rng.sample(Crayon.all, rng.between(1, min(facts.size, Crayon.all.size)))
+  size = facts.size + [0, 0, 1, 30][rng.below(4)]
+  while wanted.size < size { wanted.push(wanted[rng.below(wanted.size)]) }
+
+  dealt = deal(wanted, choices, edit rng)
+  expect Set.of(dealt.problems.map(problem => workbook.sum_of(problem).fact())) == facts
+}
+
+test "the longest table fits in just as many shards, however its crayons are shared" {
+  wanted = List.filled(79, Crayon.blue) + Crayon.all.map(crayon => crayon)
+  dealt = deal_for(wanted, "divide:100", each(0..3), Focus { tables: [2] })
+  expect Set.of(dealt.problems).size == 100
+}
+
+test "a table's facts come up both ways around before a problem repeats" {
+  dealt = deal_for(List.filled(19, Crayon.blue), "multiply", each(0..3), Focus { tables: [7] })
+  expect Set.of(dealt.problems).size == 19
+}

@@ -27,6 +27,12 @@ pub type Problem {
 
 pub fn Problem.text(self) -> Text { "{@left} {@operation.sign} {@right}" }
 
+// 7 × 8 and 8 × 7 are one fact.
+pub fn Problem.is_same_fact(self, other: Problem) -> Bool {
+  is_turned_around = @left == other.right and @right == other.left
+  self == other or (is_turned_around and @operation == :multiply and other.operation == :multiply)
+}
+
 // Sums and differences within `limit`, or the times tables up to `limit` times `limit`.
 pub data Kind { operation: Operation, limit: Int } where 2 <= limit <= operation.max_limit
 

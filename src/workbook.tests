@@ -15,6 +15,9 @@ pub fn sum_of(problem: Problem) -> Sum {
   }
 }
 
+// This is the same for 7 × 8 and 8 × 7.
+pub fn Sum.fact(self) -> (Int, Int) { (min(@left, @right), max(@left, @right)) }
+
 fn Sum.regroups(self) -> Bool {
   (upper, lower) = (@left.zero_pad(5), @right.zero_pad(5))
   [0, 1, 2, 3, 4].any(i => {

@@ -10,6 +10,7 @@ import ./page { Page, Paper }
 import ./picture { Picture }
 import ./shards { Shard }
 import ./shatter
+import ./problems { Problem }
 
 pub type ShardCount = Int where it >= 1
 
@@ -26,6 +27,8 @@ pub data Cell { shard: Shard, label: Label? }
 pub data Worksheet { page: Page, legend: Legend, cells: List<Cell> }
 
 pub fn Worksheet.shards(self) -> List<Shard> { @cells.map(cell => cell.shard) }
+
+pub fn Worksheet.problems(self) -> List<Problem> { @cells.filter_map(cell => cell.label?.problem) }
 
 // No shard has room for a problem.
 pub data NoRoom {}
@@ -64,6 +67,12 @@ pub fn make(picture: Picture, request: Request) -> Worksheet {
     }
   }
 
+  claim if succeeds
+      and request.choices.is_one_table()
+      and request.choices.facts().size <= result.problems().size {
+    request.choices.is_covered_by(result.problems())
+  }
+
   var rng = random.new(request.seed)
   crayon_count = Set.of(picture.shapes.map(shape => shape.paint.crayon) + [Crayon.white]).size
   layout = page.lay_out(request.paper, picture.aspect, crayon_count)
@@ -84,6 +93,7 @@ pub fn make(picture: Picture, request: Request) -> Worksheet {
   if not audit.colors_match(all, framed) { panic("each shard has the picture's color") }
   if not audit.fill_frame(all, layout.frame) { panic("the shards leave no gap") }
   if not audit.stand_alone(filled, all) { panic("a shard with no room has joined its neighbors") }
+  if request.choices.misses_a_fact(made.problems()) { panic("each of the table's facts is dealt") }
 
   made
 }
