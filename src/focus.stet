@@ -50,6 +50,17 @@ fn Focus.accepts_table(self, number: Int) -> Bool {
   @tables.is_empty() or @tables.any(table => table == number)
 }
 
+// Tells the teacher how to allow more problems.
+pub fn Focus.advice(self) -> Text {
+  var options = List<Text>()
+  if not @tables.is_empty() { options.push("--tables") }
+  if @regroup is not none { options.push("--regroup") }
+  if @smallest is not none { options.push("--smallest") }
+
+  raise = "raise a limit in --problems"
+  if options.is_empty() { raise } else { "{raise}, or loosen {options.join(" or ")}" }
+}
+
 pub data BadTable { word: Text }
 
 pub fn BadTable.message(self) -> Text {

@@ -3,6 +3,7 @@ import cli
 import io
 import system
 import ./choices { Choices }
+import ./focus { Focus, Regroup, parse_tables }
 import ./legend { TooFewAnswers }
 import ./page { Paper }
 import ./picture { Picture }
@@ -22,16 +23,22 @@ claim never uses files except [io.read_text, io.is_same_file, io.save]
 data Options {
   picture: cli.File,  // an SVG file of colored polygons
   problems: Text = "add,subtract",  // add, subtract, multiply or divide, as in add:100,multiply:12
+  tables: Text?,  // only multiply or divide in these tables, from 1 to 100, as in --tables 2,5,7-9
+  regroup: Regroup?,  // whether sums carry and differences borrow, as in --regroup never
+  // the least number beside a sign or as a quotient, as in --smallest 2
+  smallest: problems.Number?,
   shards: worksheet.ShardCount = 80,  // about how many shards to cut
-  paper: Paper = :letter,  // the size of the page
-  seed: Int = 1,  // another number gives another sheet of the same picture
-  sheet: cli.File?,  // where to save the sheet, in place of sheet.svg
-  key: cli.File?,  // where to save the key, in place of key.svg
+  paper: Paper = :letter,             // the size of the page
+  seed: Int = 1,                      // another number gives another sheet of the same picture
+  sheet: cli.File?,                   // where to save the sheet, in place of sheet.svg
+  key: cli.File?,                     // where to save the key, in place of key.svg
 }
 
 Options is cli.Cli {
   picture as "PICTURE",
   problems as "-p --problems KINDS",
+  tables as "--tables LIST",
+  regroup as "--regroup WHEN",
   shards as "-n --shards",
   paper as "--paper"
 }
@@ -63,7 +70,7 @@ fn make_worksheet(picture: Picture, request: Request) -> Worksheet {
   made = worksheet.make(picture, request) catch e {
     fail stop(:unusable_picture, match e {
       NoRoom(_) => "no part of the picture has room for a problem"
-      TooFewAnswers(few) => "the picture needs {few.crayon_count} crayons, but these problems have only {few.answer_count.with_noun("answer", "answers")}, so raise a limit in --problems"
+      TooFewAnswers(few) => "the picture needs {few.crayon_count} crayons, but these problems have only {few.answer_count.with_noun("answer", "answers")}, so {request.choices.focus.advice()}"
     })
   }
 
@@ -103,12 +110,27 @@ fn summary(made: Worksheet) -> Text {
   "{problem_count}, and {filled.with_noun("shard", "shards")} already filled. Crayons: {crayons}."
 }
 
-fn run(options: Options) {
+fn variety(choices: Choices) -> Text {
+  problem_count = choices.problem_count().with_noun("different problem")
+  answer_count = choices.answer_count().with_noun("different answer")
+  "These choices allow {problem_count}, with {answer_count}."
+}
+
+fn read_choices(options: Options) -> Choices {
   kinds = problems.parse_kinds(options.problems) catch e {
     fail stop(:bad_command, "--problems: {e.message()}")
   }
 
-  choices = Choices(kinds) catch e { fail stop(:bad_command, e.message()) }
+  var focus = Focus { regroup: options.regroup, smallest: options.smallest }
+  if options.tables is some(list) {
+    focus.tables = parse_tables(list) catch e { fail stop(:bad_command, "--tables: {e.message()}") }
+  }
+
+  Choices(kinds, focus) catch e { fail stop(:bad_command, e.message()) }
+}
+
+fn run(options: Options) {
+  choices = read_choices(options)
   picture = load_picture(options.picture.path(), options.picture.text())
   request = Request {
     choices,
@@ -128,6 +150,7 @@ fn run(options: Options) {
     "Saved {options.sheet?.text() else "sheet.svg"} and {options.key?.text() else "key.svg"}."
   )
   Console.print(summary(made))
+  if choices.focus.is_given() { Console.print(variety(choices)) }
   for crayon in picture.shared_crayons(made.page.frame) {
     Console.print("More than one of the picture's colors became {crayon.title}.")
   }

@@ -129,7 +129,7 @@ fn Piece.holds_its_ink(self) -> Bool {
   })
 }
 
-fn Piece.problem(self) -> (F64, Text, F64) {
+pub fn Piece.problem(self) -> (F64, Text, F64) {
   words = @words.join(" ")
   [left, sign, right] = words.split(' ').list() else panic("\"{words}\" isn't a problem")
   (number(left), sign, number(right))
