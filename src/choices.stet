@@ -4,6 +4,9 @@ import ./focus { Focus, Table }
 import ./pool { Pool }
 import ./problems { Kind, Kinds, Operands, Operation, Problem }
 
+// Each kind takes a while to count, and a sheet has fewer problems than this.
+const max_sampled_kinds = 1000
+
 // Each kind has at least one allowed problem, and so does each table.
 pub type Choices { pub readonly kinds: Kinds, pub readonly focus: Focus }
 
@@ -144,8 +147,9 @@ pub fn Choices.sample(self, size: Size, answer_count: Size, edit rng: random.Rng
   claim every problem in result { @allows(problem) }
 
   var sample = List<Problem>()
-  for kind in @kinds {
-    sample.extend(Pool { kind, focus: @focus }.draw(size.ceil_div(@kinds.size), edit rng))
+  kinds = rng.sample(@kinds, min(@kinds.size, max_sampled_kinds))
+  for kind in kinds {
+    sample.extend(Pool { kind, focus: @focus }.draw(size.ceil_div(kinds.size), edit rng))
   }
 
   var answers = Set.of(sample.map(problem => Int(problem.answer)))
