@@ -45,6 +45,7 @@ pub spec fn Choices.allows(self, problem: Problem) -> Bool {
 
 // Each allowed problem is in just one of these, since a higher limit allows all that a lower does.
 fn Choices.pools(self) -> List<Pool> {
+  claim result.size > 0
   claim every problem: Problem {
     @allows(problem) == any pool in result { pool.has(problem) }
   }
@@ -84,14 +85,46 @@ pub fn Choices.facts(self) -> List<Problem> {
     }
   }
 
-  (kind, table) = (@pools()[0].kind, @focus.tables[0])
+  table = @focus.tables[0]
+  kind = @kinds.max_by(each => each.limit) else panic("there's a kind")
+  prove every problem: Problem {
+    if @allows(problem) { kind.allows(problem) }
+  }
+
   var facts = List<Problem>()
   for times in 1..kind.limit + 1 {
+    invariant every fact in facts {
+      @allows(fact) and fact.right == table and times_taken(fact, table) < times
+    }
+
+    invariant every later in 0..facts.size {
+      every earlier in 0..later { not facts[earlier].is_same_fact(facts[later]) }
+    }
+
+    invariant every problem: Problem {
+      if @allows(problem) and times_taken(problem, table) < times {
+        any fact in facts { fact.is_same_fact(problem) }
+      }
+    }
+
     left = if kind.operation == :divide { times * table } else { times }
-    if @focus.problem(kind, left, table) is some(fact) { facts.push(fact) }
+    found = @focus.problem(kind, left, table)
+    prove every problem: Problem {
+      if @allows(problem) and times_taken(problem, table) == times {
+        found is some(fact) and fact.is_same_fact(problem)
+      }
+    }
+
+    if found is some(fact) { facts.push(fact) }
   }
 
   facts
+}
+
+// In the table of 7, this is 8 for 7 × 8, 8 × 7 and 56 ÷ 7.
+spec fn times_taken(problem: Problem, table: Int) -> Int {
+  if problem.operation == :divide { return problem.answer }
+  if problem.right == table { problem.left } else { problem.right }
 }
 
 // A sheet with this many problems has to have every fact.
@@ -132,10 +165,25 @@ pub fn Choices.largest_operands(self) -> Operands {
   // Neither is larger than it has to be, or shards that have room would come filled.
   claim @reach(result.left, 1) and @reach(1, result.right)
 
+  pools = @pools()
   var largest = Operands { left: 1, right: 1 }
-  for pool in @pools() {
-    largest.left = max(largest.left, pool.with_largest_left().left)
-    largest.right = max(largest.right, pool.with_largest_right().right)
+  for i, pool in pools {
+    invariant if i == 0 {
+      largest.left == 1 and largest.right == 1
+    } else {
+      @reach(largest.left, 1) and @reach(1, largest.right)
+    }
+
+    invariant every problem: Problem {
+      every j in 0..i {
+        if pools[j].has(problem) { largest.cover(problem) }
+      }
+    }
+
+    (by_left, by_right) = (pool.with_largest_left(), pool.with_largest_right())
+    prove @allows(by_left) and @allows(by_right)
+    largest.left = max(largest.left, by_left.left)
+    largest.right = max(largest.right, by_right.right)
   }
 
   largest
@@ -147,7 +195,7 @@ pub fn Choices.sample(self, size: Size, answer_count: Size, edit rng: random.Rng
   claim every problem in result { @allows(problem) }
 
   var sample = List<Problem>()
-  kinds = rng.sample(@kinds, min(@kinds.size, max_sampled_kinds))
+  kinds = rng.sample(@kinds, max_sampled_kinds)
   for kind in kinds {
     sample.extend(Pool { kind, focus: @focus }.draw(size.ceil_div(kinds.size), edit rng))
   }

@@ -13,11 +13,15 @@ pub spec fn some_larger_below(top: Int, bottom: Int) -> Bool {
 }
 
 pub fn borrows(top: Size, bottom: Size) -> Bool {
+  decreases bottom
+
   bottom > 0 and (bottom % 10 > top % 10 or borrows(top / 10, bottom / 10))
 }
 
 // Counts the numbers from 0 up to, but not including, `end` that come off `top` with no borrowing.
 pub fn count_not_borrowing(top: Size, end: Size) -> Int {
+  decreases end
+
   if end == 0 { return 0 }
 
   // Each full run of ten numbers has the same last digits to choose from.

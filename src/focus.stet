@@ -21,6 +21,16 @@ pub spec fn Focus.allows(self, problem: Problem) -> Bool {
 
 // Returns the problem of this kind that has these numbers beside its sign, if it's allowed.
 pub fn Focus.problem(self, kind: Kind, left: Int, right: Int) -> Problem? {
+  claim if result is some(found) {
+    kind.allows(found) and @allows(found) and found.left == left and found.right == right
+  }
+
+  claim every other: Problem {
+    if kind.allows(other) and @allows(other) and other.left == left and other.right == right {
+      result == other
+    }
+  }
+
   problem = try kind.problem(left, right)
   if @accepts(problem) { problem } else { none }
 }

@@ -49,6 +49,14 @@ pub spec fn Kind.allows(self, problem: Problem) -> Bool {
 
 // Returns the problem of this kind that has these numbers beside its sign, if there is one.
 pub fn Kind.problem(self, left: Int, right: Int) -> Problem? {
+  claim if result is some(found) {
+    @allows(found) and found.left == left and found.right == right
+  }
+
+  claim every problem: Problem {
+    if @allows(problem) and problem.left == left and problem.right == right { result == problem }
+  }
+
   (a, b) = (try Number.of(left), try Number.of(right))
   (answer, least_limit) = match @operation {
     :add => (a + b, a + b)
