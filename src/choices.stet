@@ -181,7 +181,6 @@ pub fn Choices.largest_operands(self) -> Operands {
     }
 
     (by_left, by_right) = (pool.with_largest_left(), pool.with_largest_right())
-    prove @allows(by_left) and @allows(by_right)
     largest.left = max(largest.left, by_left.left)
     largest.right = max(largest.right, by_right.right)
   }

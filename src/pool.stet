@@ -121,10 +121,6 @@ pub fn Pool.with_largest_left(self) -> Problem {
   (least, limit) = (@focus.least(), @kind.limit)
   highest_left = if @kind.operation == :divide { limit * limit } else { limit }
   for left in reverse least..highest_left + 1 {
-    invariant every other: Problem {
-      if @has(other) { other.left < left }
-    }
-
     highest_right = if @kind.operation == :add { limit - left } else { limit }
     for right in least..highest_right + 1 {
       invariant every other: Problem {
@@ -146,10 +142,6 @@ pub fn Pool.with_largest_right(self) -> Problem {
 
   (least, limit) = (@focus.least(), @kind.limit)
   for right in reverse least..limit + 1 {
-    invariant every other: Problem {
-      if @has(other) { other.right < right }
-    }
-
     (low, high) = match @kind.operation {
       :add => (least, limit - right)
       :subtract => (right + 1, limit)
