@@ -19,6 +19,25 @@ It saves the uncolored sheet.svg and the colored key.svg, replacing any that are
 
 The default is `add,subtract`, in about 80 shards. The exit code is 1 if no sheet can be made from the picture, 2 for a wrong command or a file that can't be read, and 3 if saving failed.
 
+## Practicing chosen facts
+Three options narrow `--problems`, whose limits still apply. They work together.
+
+    out/color-by-answer pictures/fish.svg --problems multiply,divide --tables 2,5,7-9
+    out/color-by-answer pictures/cat.svg --problems add:100 --regroup never
+    out/color-by-answer pictures/rocket.svg --problems multiply --smallest 2
+
+- `--tables` lists tables from 1 to 100, singly or as rising ranges, in any order. A multiplication has a listed number on at least one side of its sign, and a division divides by one. A table above 10 needs a higher limit too, as in `multiply:12`.
+- `--regroup never` or `--regroup always` is for additions and subtractions. An addition regroups if the digits in some column total ten or more, as in 7 + 3. A subtraction regroups if some digit being taken away is larger than the one above it, as in 10 − 3.
+- `--smallest N`, from 1 to 10,000, is for every kind. Neither number beside the sign is under N, and nor is a division's answer. So `--smallest 2` drops 7 × 1, 7 ÷ 1 and 7 ÷ 7.
+
+With one kind and one table, every allowed fact is on the sheet, if the sheet has that many problems. For this, 7 × 8 and 8 × 7 are one fact.
+
+With any of these options, the command says how much there is to draw from, so that you can tell how much will repeat. Here 7 × 8 and 8 × 7 are two problems. For `--problems multiply --tables 7`, it prints:
+
+    These choices allow 19 different problems, with 10 different answers.
+
+It's a wrong command to give `--tables` without multiply or divide, or `--regroup` without add or subtract, or to leave a listed table or a kind with no problem. If there are fewer answers than crayons, the exit code is 1, and the message names the options to loosen.
+
 ## Pictures
 A picture is an SVG file with a `viewBox`, like those in pictures/. It may have `polygon`, `polyline`, `rect`, `circle`, `ellipse`, and `path` with straight lines, in groups and with transforms. Each needs a plain `fill`, which becomes one of 21 crayons, and so does a plain `background` in the style of `<svg>`. Strokes and their markers are ignored. Curves, text, gradients, filters, blending, masks, style sheets and XML entities are refused. So is a shape that's moved or sized by CSS, as with `transform-origin` or a `transform` in its `style`. Large, angular shapes on a colored background hide best. A detail narrower than about a centimeter comes already filled.
 
@@ -45,9 +64,9 @@ The program only saves a file after finding that it isn't the picture that was r
 
 These hold for every worksheet that's made, before it's written as SVG.
 - Each problem's answer is in exactly one range of the legend, and that range's crayon is its shard's. The legend lists no other crayons.
-- Each answer is right, and is a whole number above zero. Each problem is of a kind that was asked for, within its limit.
+- Each answer is right, and is a whole number above zero. Each problem is of a kind that was asked for, within its limit, and keeps to the chosen tables, regrouping and smallest number.
 - All of the box that's set aside for a label is in its shard, and no point of the shard's outline is in the box.
-- A shard only comes filled if the box for the largest numbers that may come up fits nowhere in it, as a row or a column, in any size of print that's used.
+- A shard only comes filled if the box for the largest numbers that may come up fits nowhere in it, as a row or a column, in any size of print that's used. Those are the largest on the left of any allowed problem and the largest on the right of any, which needn't be the same problem.
 
 Here and below, points and places are a hundredth of a millimeter apart.
 
@@ -56,12 +75,15 @@ The program checks these as it runs. If one failed, it would stop with exit code
 - A shard's crayon is that of the picture's topmost shape at each of its points, or white where there's no shape. That leaves out points within half a millimeter, across and down, of a shape's edge, even a covered one. So it says nothing about a detail under a millimeter wide. The picture here is the shapes as they were read, cropped and fitted to the page.
 - The shards leave no gap in the picture's frame, and each one's outline is closed.
 - A filled shard shares no edge with a shard of its color.
+- With one kind and one table, a sheet that has at least as many problems as there are allowed facts has every one of them.
 - The legend's ranges have no gaps or overlaps, none is empty, and no crayon has two.
 
 ## What's only tested
 Tests read the printed SVG back with their own geometry and arithmetic, and work the sheet as a child would. They do that for generated drawings too, with polygons, paths, rectangles and ellipses, every crayon, kind of problem and paper, both fill rules, and views from tall to wide. Those and other tests cover:
 - that a sheet is made at all, and passes the checks above
 - that shapes, their fills and options are read correctly, and that the shapes are fitted to the page
+- that the counts of problems and answers are exact, and that choices are refused just when they should be, for having no problem or too few answers
+- that a sample picture takes under two seconds, with very wide and very narrow choices
 - that the teacher is told when colors share a crayon, and that a picture with nothing in view is refused
 - that a shard's crayon is right to within a tenth of a millimeter of an edge, at the spots that are tried
 - that the shards don't overlap or reach outside the frame, and so that no other shard's line runs through a label
