@@ -32,6 +32,10 @@ awk 'BEGIN {
 }' | expect_sheet --problems add:30
 [ "$(grep -c 'class="crayon"' sheet.svg)" = 21 ]
 
+# Its key has all 100 answers of the longest table.
+"$PROGRAM" picture.svg --shards 1000000 --problems multiply:100 --tables 7 > out
+[ "$(sed -n 's/.*class="shard".*>\([0-9][0-9]*\)<.*/\1/p' key.svg | sort -u | wc -l)" -eq 100 ]
+
 # A heap of 300 triangles, whose edges cross tens of thousands of times.
 awk 'BEGIN {
   split("red blue yellow green", colors)
