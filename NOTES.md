@@ -1,7 +1,7 @@
 # Notes
 
 ## Open questions
-None.
+- Should a shard only need room for the longest whole problem? It needs room for the longest number on each side of the sign at once, so with `--tables 7` that's 10 × 10, though only 10 × 7 and 7 × 10 come up. A few thin shards come filled that could hold those.
 
 ## Rules that must always hold
 1. Every problem's answer belongs to exactly one crayon on the sheet.
