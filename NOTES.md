@@ -1,11 +1,12 @@
 # Notes
 
 ## Open questions
-- Should a shard only need room for the longest whole problem? It needs room for the longest number on each side of the sign at once, so with `--tables 7` that's 10 × 10, though only 10 × 7 and 7 × 10 come up. A few thin shards come filled that could hold those.
+- Should a stand-in be allowed to break rules 8 and 9? The ticket for `--without` asks for the nearest crayon that the class has, which for a pale gray can be light blue, and for a strong color can be gray. It doesn't name those rules, so they win: a gray gets the nearest of black, gray and white, and a strong color the nearest of the others.
+- Should a sheet be refused when stand-ins leave it all one color? A black cat on bare paper, without black and gray, is all white. It's made, with the usual line that colors became white, as it is for a beige cat.
 
 ## Rules that must always hold
 1. Every problem's answer belongs to exactly one crayon on the sheet.
-2. That crayon is the picture's color at that shard, so a child who gets the sums right gets the picture.
+2. That crayon is the picture's color at that shard, or its stand-in if the class lacks it, so a child who gets the sums right gets the picture.
 3. A label stays inside its shard, and no line runs through it.
 4. Every shard has a problem or comes already filled. It's only filled if it's too small for a label and has no neighbor of its color to join.
 5. The shards cover the whole picture, with no gaps and no overlaps.
@@ -15,6 +16,8 @@
 9. A strongly colored part is never colored black, gray or white.
 10. No child gets a problem outside the chosen tables, regrouping or smallest number.
 11. A sheet for one table and one kind leaves out none of its facts, if it has enough problems. 7 × 8 and 8 × 7 are one fact.
+12. No sheet asks a child for a crayon that the class doesn't have. Every class has white, which is bare paper.
+13. A color whose crayon the class has keeps that crayon.
 
 ## Other rules
 - The legend's ranges run from the lowest answer to the highest with no gaps. Each crayon has one range. A crayon that has more shards tends to get more answers, and one that's only in filled shards isn't listed.
@@ -22,11 +25,13 @@
 - If the allowed problems have fewer different answers than the picture has crayons, no sheet is made. Nor is one made for a picture with no filled shapes in view, or with no room for any problem.
 - Each entry of `--problems` is a kind that needs a problem of its own, so `multiply:12,multiply:5` with `--tables 12` is a wrong command. For rule 11, entries that differ only in their limits count as one kind.
 - `--tables` may have spaces around its commas, and `7-7` means 7. A message names all the tables and kinds that have no problem.
+- `--without` also takes "leave white", which is white's name in the legend. An empty entry, as in `red,` or `red,,blue`, is a wrong command.
+- A strong color has no stand-in if the class has no crayon but black, gray and white. No sheet is made if any shard has that color, even one that would come filled. A shape that's covered up or out of view doesn't stop a sheet.
 - Every shard needs room for the longest number that can come up left of the sign, together with the longest that can come up right of it. A problem is printed at about 9 to 12 points, on one line, or as a column where that allows larger print.
 - A shard under 40% of the usual size also joins a neighbor of its color, even if a label would fit.
 - `--shards` is a target. There are fewer if labels wouldn't fit in shards that small, and more if the picture has more patches of color.
 - Where no shape covers the picture, it's white. White shards get problems too, and the legend says "leave white".
-- The teacher is told when several colors become one crayon. The paper counts as one of them, if a patch of it over about a millimeter wide is bare.
+- The teacher is told when several colors become one crayon, even those of shapes that are covered up or out of view. The paper counts as one of them, if a patch of it over about a millimeter wide is bare.
 - A circle or an ellipse becomes a polygon with 12 sides, a rectangle's rounded corners become square, and a partly transparent shape becomes solid. What's outside the `viewBox` is cut off.
 - A shape that `display`, `visibility` or an opacity of zero hides in a browser is left out, and isn't refused for anything that it uses. A `<use>` is refused even so, unless `display` or `opacity` hides it, since what it refers to may show.
 - Harmless SVG that isn't read is refused, with the line and the reason. That includes `width="100%"`, `currentColor` and a link around a shape.
