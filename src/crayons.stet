@@ -1,4 +1,4 @@
-// The box of crayons that a sheet may ask for.
+// The box of crayons that a sheet may ask for, and which of them the class has.
 import colors
 
 // A color's spread is the largest of its red, green and blue values, less the smallest.
@@ -34,6 +34,12 @@ pub fn Crayon.color(self) -> colors.Color {
   colors.rgb(u8.wrap(@wax >> 16), u8.wrap(@wax >> 8), u8.wrap(@wax))
 }
 
+// The classroom's crayons.
+pub data Tub { missing: List<Crayon> = [] }
+
+// White is bare paper, so no class lacks it.
+pub fn Tub.has(self, crayon: Crayon) -> Bool { crayon == :white or not @missing.has(crayon) }
+
 // One of a picture's colors, and the crayon that stands for it.
 pub type Paint { pub readonly color: colors.Color, pub readonly crayon: Crayon }
   // A gray is never given a color, and a strong color never loses its own.
@@ -68,14 +74,38 @@ pub fn Paint.from_css(text: Str) -> Paint? {
 
 pub const black_paint = Paint { color: colors.rgb(0, 0, 0), crayon: :black }
 
-// Returns the crayons that may stand for the color. Nearness alone would mix up grays and colors,
-// since a pale blue crayon is nearer to a pale gray than the gray crayon is.
-fn crayons_for(color: colors.Color) -> List<Crayon> {
-  (red, green, blue) = (Int(color.red()), Int(color.green()), Int(color.blue()))
-  spread = max(red, max(green, blue)) - min(red, min(green, blue))
-  if spread <= max_gray_spread { return [shade_of_gray((red + green + blue) / 3)] }
+// Swaps a missing crayon for the nearest in the tub that suits the color. If none does, it stays.
+pub fn Paint.with_stand_in(self, tub: Tub) -> Paint {
+  if tub.has(@crayon) { return self }
 
-  Crayon.all.filter(crayon => spread < min_strong_spread or crayon is not :black | :gray | :white)
+  choices = Crayon.all.filter(crayon => tub.has(crayon) and crayon.suits(@color))
+  if choices.is_empty() { return self }
+  Paint { color: @color, crayon: nearest(@color, choices) }
+}
+
+// Returns the crayons that the color may get when none is missing.
+fn crayons_for(color: colors.Color) -> List<Crayon> {
+  if spread_of(color) <= max_gray_spread {
+    return [shade_of_gray((Int(color.red()) + color.green() + color.blue()) / 3)]
+  }
+
+  Crayon.all.filter(crayon => crayon.suits(color))
+}
+
+// Nearness alone would mix up grays and colors, since a pale blue crayon is nearer to a pale gray
+// than the gray crayon is.
+fn Crayon.suits(self, color: colors.Color) -> Bool {
+  spread = spread_of(color)
+  if self is :black | :gray | :white {
+    spread < min_strong_spread
+  } else {
+    spread > max_gray_spread
+  }
+}
+
+fn spread_of(color: colors.Color) -> Int {
+  (red, green, blue) = (Int(color.red()), Int(color.green()), Int(color.blue()))
+  max(red, max(green, blue)) - min(red, min(green, blue))
 }
 
 table shade_of_gray(average: Int) -> Crayon {

@@ -76,3 +76,66 @@ test "a color that isn't a gray gets the nearest crayon that it may, however it'
   expect allowed.has(crayon)
   expect allowed.all(other => difference(crayon.color(), color) <= difference(other.color(), color))
 }
+
+fn stand_in(text: Str, missing: [Crayon]) -> Crayon? {
+  Paint.from_css(text)?.with_stand_in(Tub { missing: copy missing }).crayon
+}
+
+test stand_in {
+  "darkgreen", [:dark_green]    => :green
+  "#781818", [:dark_red]        => :brown
+  "#a80010", [:dark_red]        => :red
+  "#a80010", [:red, :dark_red]  => :brown
+  "brown", [:brown]             => :dark_red
+  "beige", [:white]             => :white
+  "slategray", [:black, :white] => :gray
+}
+
+// A gray stays black, gray or white, though light blue is nearer to #cccccc than white is.
+test stand_in {
+  "#cccccc", [:gray]               => :white
+  "#555555", [:gray]               => :black
+  "black", [:black]                => :gray
+  "black", [:black, :gray, :white] => :white
+}
+
+// These crayons aren't the nearest to their colors, so choosing afresh would change them.
+test stand_in {
+  "brown", [:peach]    => :brown
+  "lavender", [:peach] => :lavender
+  "#505050", [:peach]  => :gray
+}
+
+test "a strong color isn't given black, gray or white, even when they're all that's left" {
+  colored = Crayon.all.filter(crayon => crayon is not :black | :gray | :white)
+  expect stand_in("steelblue", colored.filter(crayon => crayon != :yellow)) == :yellow
+  expect stand_in("steelblue", colored) == :blue
+  expect stand_in("#4f7f9e", colored) == :gray
+}
+
+test "a color keeps its crayon, or gets the nearest in the tub that it may have" (
+  level: u8,
+  middle: u8,
+  order: u8,
+  is_missing: [Bool; 21],
+) {
+  spread = each(0, 16, 17, 40, 79, 80, 110, 255)
+  color = with_spread(spread, level, middle, order)
+  missing = Crayon.all.filter(crayon => is_missing[Int(crayon)])
+  usual = for_css("{color}") else panic("it's a color")
+  crayon = stand_in("{color}", missing) else panic("it's a color")
+
+  var allowed = Crayon.all.filter(other => other == :white or not missing.has(other))
+  if spread <= 16 { allowed.retain(other => other is :black | :gray | :white) }
+  if spread >= 80 {
+    allowed.retain(other => other is not :black | :gray | :white)
+  }
+
+  if allowed.has(usual) or allowed.is_empty() {
+    expect crayon == usual
+    return
+  }
+
+  expect allowed.has(crayon)
+  expect allowed.all(other => difference(crayon.color(), color) <= difference(other.color(), color))
+}
