@@ -34,11 +34,43 @@ pub fn Crayon.color(self) -> colors.Color {
   colors.rgb(u8.wrap(@wax >> 16), u8.wrap(@wax >> 8), u8.wrap(@wax))
 }
 
+// The legend says "leave white", since that's bare paper.
+pub fn Crayon.caption(self) -> Str {
+  if self == :white { "leave white" } else { @title }
+}
+
+fn Crayon.is_called(self, name: Str) -> Bool {
+  lower = name.lower_ascii()
+  lower == @title or lower == @title.replace(" ", "") or lower == @caption()
+}
+
 // The classroom's crayons.
 pub data Tub { missing: List<Crayon> = [] }
 
 // White is bare paper, so no class lacks it.
 pub fn Tub.has(self, crayon: Crayon) -> Bool { crayon == :white or not @missing.has(crayon) }
+
+pub data UnknownCrayon { name: Text }
+
+pub fn UnknownCrayon.message(self) -> Text {
+  titles = Crayon.all.map(crayon => crayon.title).sorted().join(", ")
+  "\"{@name}\" isn't one of the crayons, which are {titles}"
+}
+
+// Reads lists of the missing crayons, such as "peach,dark green".
+pub fn Tub.without(lists: [Text]) -> Tub {
+  var tub = Tub {}
+  for list in lists {
+    for word in list.split(',') {
+      name = word.trim()
+      missing = Crayon.all.first_where(crayon => crayon.is_called(name))
+        else fail UnknownCrayon { name }
+      tub.missing.push_unique(missing)
+    }
+  }
+
+  tub
+}
 
 // One of a picture's colors, and the crayon that stands for it.
 pub type Paint { pub readonly color: colors.Color, pub readonly crayon: Crayon }

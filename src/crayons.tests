@@ -1,3 +1,5 @@
+import ./printout { Wax }
+
 fn for_css(text: Str) -> Crayon? { Paint.from_css(text)?.crayon }
 
 test for_css {
@@ -138,4 +140,37 @@ test "a color keeps its crayon, or gets the nearest in the tub that it may have"
 
   expect allowed.has(crayon)
   expect allowed.all(other => difference(crayon.color(), color) <= difference(other.color(), color))
+}
+
+fn lacking(lists: [Text]) -> List<Crayon> {
+  tub = Tub.without(lists)
+  Crayon.all.filter(crayon => not tub.has(crayon))
+}
+
+test "case, order, repeats and spaces around commas don't matter, and lists add up" {
+  expect lacking([]).is_empty()
+  expect lacking(["peach,dark green"]) == [:dark_green, :peach]
+  expect lacking([" DarkGreen , PEACH,dark green "]) == [:dark_green, :peach]
+  expect lacking(["peach", "red,peach"]) == [:red, :peach]
+  expect lacking(["White"]).is_empty()
+}
+
+test "each name in the legend means its crayon" {
+  wax = each(Wax.all)
+  expect Tub.without([wax.caption]).missing.map(crayon => crayon.name) == [wax.name]
+}
+
+test "an empty list or an unknown name is refused, and quoted as it was written" {
+  (list, unknown) = each(
+    ("", ""),
+    (" ", ""),
+    ("red,", ""),
+    ("red,,blue", ""),
+    ("peach, Salmon ", "Salmon"),
+    ("red blue", "red blue"),
+    ("dark_green", "dark_green"),
+    ("peachpuff", "peachpuff"),
+    ("#ff0000", "#ff0000"),
+  )
+  expect Tub.without(["tan", list]) fails UnknownCrayon { name: unknown }
 }

@@ -132,7 +132,7 @@ fn draw_text(label: Label, text: Str, left: Int, baseline: Int, width: Int) -> H
 // The crayon is named as well as shown, so that a photocopy still works.
 fn draw_band(band: Band, place: Rect) -> Html {
   range = if band.low == band.high { "{band.low}" } else { "{band.low} to {band.high}" }
-  name = if band.crayon == :white { "leave white" } else { band.crayon.title }
+  name = band.crayon.caption()
   (x, y) = (place.left + 2 * mm, place.top)
   """
     <g class="crayon"><path d="M{x + 120},{y + 930}v-680l100,-250h60l100,250v680zm0,-680h260m-260,100h260m-260,470h260" fill="{hex(band.crayon)}" stroke="#000" stroke-width="20"/><text x="{x + 600}" y="{y + 420}" font-size="400" font-weight="bold">{range}</text><text x="{x + 600}" y="{y + 860}" font-size="380">{name}</text></g>
