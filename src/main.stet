@@ -3,6 +3,7 @@ import cli
 import io
 import system
 import ./choices { Choices }
+import ./crayons { Tub }
 import ./focus { Focus, Regroup, parse_tables }
 import ./legend { TooFewAnswers }
 import ./page { Paper }
@@ -10,7 +11,7 @@ import ./picture { Picture }
 import ./problems
 import ./svg_reader
 import ./svg_writer
-import ./worksheet { NoRoom, Request, Worksheet }
+import ./worksheet { LacksCrayon, NoRoom, Request, Worksheet }
 
 // Nothing is saved over the file that the picture was read from, and files change in no other way.
 claim before io.save(target, _) {
@@ -27,11 +28,12 @@ data Options {
   regroup: Regroup?,  // whether sums carry and differences borrow, as in --regroup never
   // the least number beside a sign or as a quotient, as in --smallest 2
   smallest: problems.Number?,
+  without: List<Text>,  // crayons that the class doesn't have, as in --without "peach,dark green"
   shards: worksheet.ShardCount = 80,  // about how many shards to cut
-  paper: Paper = :letter,             // the size of the page
-  seed: Int = 1,                      // another number gives another sheet of the same picture
-  sheet: cli.File?,                   // where to save the sheet, in place of sheet.svg
-  key: cli.File?,                     // where to save the key, in place of key.svg
+  paper: Paper = :letter,  // the size of the page
+  seed: Int = 1,  // another number gives another sheet of the same picture
+  sheet: cli.File?,  // where to save the sheet, in place of sheet.svg
+  key: cli.File?,  // where to save the key, in place of key.svg
 }
 
 Options is cli.Cli {
@@ -39,6 +41,7 @@ Options is cli.Cli {
   problems as "-p --problems KINDS",
   tables as "--tables LIST",
   regroup as "--regroup WHEN",
+  without as "--without CRAYONS",
   shards as "-n --shards",
   paper as "--paper"
 }
@@ -70,6 +73,7 @@ fn make_worksheet(picture: Picture, request: Request) -> Worksheet {
   made = worksheet.make(picture, request) catch e {
     fail stop(:unusable_picture, match e {
       NoRoom(_) => "no part of the picture has room for a problem"
+      LacksCrayon(lack) => "the picture needs {lack.crayon.title} or another colored crayon, but --without leaves none, and black, gray or white can't stand in for a strong color"
       TooFewAnswers(few) => "the picture needs {few.crayon_count} crayons, but these problems have only {few.answer_count.with_noun("answer", "answers")}, so {request.choices.focus.advice()}"
     })
   }
@@ -131,9 +135,11 @@ fn read_choices(options: Options) -> Choices {
 
 fn run(options: Options) {
   choices = read_choices(options)
-  picture = load_picture(options.picture.path(), options.picture.text())
+  tub = Tub.without(options.without) catch e { fail stop(:bad_command, "--without: {e.message()}") }
+  picture = load_picture(options.picture.path(), options.picture.text()).with_stand_ins(tub)
   request = Request {
     choices,
+    tub,
     shard_count: options.shards,
     paper: options.paper,
     seed: options.seed,

@@ -336,3 +336,114 @@ test "with too few answers, the teacher is told how many, and what to loosen" wi
     )
   })
 }
+
+test "a missing crayon's colors get the nearest that the class has" with scenarios {
+  with_tool(() => {
+    (fills, options, crayons) = each(
+      ("darkgreen skyblue", `--without "dark green"`, "green, light blue"),
+      (
+        "navy yellow magenta",
+        `--without "Dark Blue , darkblue" --without MAGENTA`,
+        "blue, purple, yellow",
+      ),
+      ("#781818 #a80010", "--without darkred", "brown, red"),
+      ("#a80010 blue", `--without "red,dark red"`, "blue, brown"),
+      ("#cccccc blue #555555", "--without gray", "black, blue, white"),
+    )
+    stripes = fills.words().list()
+    expect summary_of_stripes(stripes, options)
+      == "{stripes.size} problems, and 0 shards already filled. Crayons: {crayons}.\n"
+  })
+}
+
+test "a speck joins the neighbor whose crayon stands in for its own" with scenarios {
+  with_tool(() => {
+    speck = "<rect x='20' y='20' width='2' height='2' fill='darkgreen'/>"
+    field = "<rect width='100' height='100' fill='green'/>"
+    expect summary_of("0 0 100 100", "{field}{speck}", `--without "dark green"`)
+      == "1 problem, and 0 shards already filled. Crayons: green.\nMore than one of the picture's colors became green.\n"
+  })
+}
+
+test "a speck comes filled with its stand-in, even if it has no fill of its own" with scenarios {
+  with_tool(() => {
+    speck = "<rect x='20' y='20' width='2' height='2'/>"
+    expect summary_of("0 0 100 100", "{sky}{speck}", "--without black")
+      == "1 problem, and 1 shard already filled. Crayons: light blue.\n"
+    expect read_printout(saved("sheet.svg")).shards.map(shard => shard.fill).sorted()
+      == ["#969696", "none"]
+  })
+}
+
+test "colors that now share a crayon only need one answer between them" with scenarios {
+  with_tool(() => {
+    options = `-p multiply --tables 9 --smallest 9 --without "dark green"`
+    expect summary_of_stripes(["green", "red", "darkgreen"], options)
+      == "3 problems, and 0 shards already filled. Crayons: green, red.\nThese choices allow 3 different problems, with 2 different answers.\nMore than one of the picture's colors became green.\n"
+  })
+}
+
+test "the teacher is told when a stand-in disappears into the bare paper" with scenarios {
+  with_tool(() => {
+    expect summary_of("0 0 2 2", "<rect width='1' height='2'/>", "--without black,gray")
+      == "1 problem, and 0 shards already filled. Crayons: white.\nMore than one of the picture's colors became white.\n"
+  })
+}
+
+test "listing white or an unused crayon changes nothing" with scenarios {
+  with_tool(() => {
+    body = "<rect width='1' height='2' fill='red'/>"
+    summary = "2 problems, and 0 shards already filled. Crayons: red, white.\n"
+    expect summary_of("0 0 2 2", body) == summary
+    (sheet, key) = (saved("sheet.svg"), saved("key.svg"))
+    expect summary_of("0 0 2 2", body, "--without white,peach") == summary
+    expect saved("sheet.svg") == sheet and saved("key.svg") == key
+  })
+}
+
+test "an empty list or an unknown crayon is explained, and nothing is saved" with scenarios {
+  with_tool(() => {
+    (list, unknown) = each(("peach,salmon", "salmon"), ("", ""))
+    expect run_command("flag.svg --without={list}") == refused(
+      2,
+      "--without: \"{unknown}\" isn't one of the crayons, which are black, blue, brown, dark blue, dark green, dark red, gray, green, lavender, light blue, light green, magenta, orange, peach, pink, purple, red, tan, turquoise, white, yellow",
+    )
+    expect read_file("sheet.svg") is none and read_file("key.svg") is none
+  })
+}
+
+fn without_colors() -> Text {
+  colored = Wax.all.filter(wax => wax is not :black | :gray | :white)
+  "--without '{colored.map(wax => wax.caption).join(",")}'"
+}
+
+test "a strong color with no colored crayon left is explained, and nothing is saved"
+    with scenarios {
+  with_tool(() => {
+    size = each(2, 50)
+    write_file(
+      "red.svg",
+      "<svg viewBox='0 0 100 100'><rect width='{size}' height='{size}' fill='red'/></svg>",
+    )
+    expect run_command("red.svg {without_colors()}") == refused(
+      1,
+      "the picture needs red or another colored crayon, but --without leaves none, and black, gray or white can't stand in for a strong color",
+    )
+    expect read_file("sheet.svg") is none and read_file("key.svg") is none
+  })
+}
+
+test "a strong color that's covered up or out of view needs no crayon" with scenarios {
+  with_tool(() => {
+    unseen = "<rect x='{each(0, 5)}' width='1' height='2' fill='red'/>"
+    slate = "<rect width='1' height='2' fill='slategray'/>"
+    expect summary_of("0 0 2 2", "{unseen}{slate}", without_colors())
+      == "2 problems, and 0 shards already filled. Crayons: gray, white.\n"
+  })
+}
+
+test "the help shows how to leave out crayons" with scenarios {
+  with_tool(() => {
+    expect run_command("--help").stdout.contains(`--without "peach,dark green"`)
+  })
+}

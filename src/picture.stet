@@ -1,6 +1,6 @@
 // A picture made of colored polygons, and the same picture fitted into a frame on the page.
 import vectors { Vec2 }
-import ./crayons { Crayon, Paint }
+import ./crayons { Crayon, Paint, Tub }
 import ./geometry { Edge, Point, Rect, mm }
 import ./outlines
 
@@ -24,6 +24,11 @@ type Layer { crayon: Crayon, fill_rule: FillRule, edges: List<Edge>, bounds: Rec
   }
 
 pub type FramedPicture { pub readonly frame: Rect, layers: List<Layer> }
+
+pub fn Picture.with_stand_ins(self, tub: Tub) -> Picture {
+  shapes = @shapes.map(shape => Shape { ..shape, paint: shape.paint.with_stand_in(tub) })
+  Picture { aspect: @aspect, shapes }
+}
 
 // Returns the crayons that stand for more than one of the picture's colors. The paper's is one of
 // those, if it shows in the frame.

@@ -2,7 +2,7 @@
 import random
 import ./audit
 import ./choices { Choices }
-import ./crayons { Crayon }
+import ./crayons { Crayon, Tub }
 import ./labels { Label }
 import ./legend { Legend }
 import ./outlines
@@ -16,6 +16,7 @@ pub type ShardCount = Int where it >= 1
 
 pub data Request {
   choices: Choices,
+  tub: Tub = Tub {},
   shard_count: ShardCount = 80,
   paper: Paper = :letter,
   seed: Int = 1,
@@ -32,6 +33,9 @@ pub fn Worksheet.problems(self) -> List<Problem> { @cells.filter_map(cell => cel
 
 // No shard has room for a problem.
 pub data NoRoom {}
+
+// A shard's crayon isn't in the tub, and has no stand-in.
+pub data LacksCrayon { crayon: Crayon }
 
 pub spec fn is_sound(cell: Cell, legend: Legend, choices: Choices) -> Bool {
   label = cell.label else return labels.lacks_room(cell.shard.region, choices.largest_operands())
@@ -86,6 +90,12 @@ pub fn make(picture: Picture, request: Request) -> Worksheet {
     region => labels.roomy_setting(region, largest) is not none,
     edit rng,
   )
+
+  // This waits for the shards, since a shape that can't be seen needs no crayon.
+  if pieces.first_where(shard => not request.tub.has(shard.crayon)) is some(shard) {
+    fail LacksCrayon { crayon: shard.crayon }
+  }
+
   made = label_shards(layout, pieces, request.choices, edit rng)
 
   all = made.shards()
