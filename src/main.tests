@@ -1,7 +1,8 @@
 // These tests run the real main on a simulated machine.
 import random
 import server/scenarios { CommandResult, read_file, run_command, write_file }
-import ./crayons { Crayon }
+import ./crayons { Crayon, Paint }
+import ./drawings
 import ./printout { Wax, expect_solvable, read_printout }
 
 const flag = "<svg viewBox='0 0 3 2'><rect width='1' height='2' fill='blue'/><rect x='2' width='1' height='2' fill='red'/></svg>"
@@ -439,6 +440,38 @@ test "a strong color that's covered up or out of view needs no crayon" with scen
     slate = "<rect width='1' height='2' fill='slategray'/>"
     expect summary_of("0 0 2 2", "{unseen}{slate}", without_colors())
       == "2 problems, and 0 shards already filled. Crayons: gray, white.\n"
+  })
+}
+
+test "any drawing is colored in with its stand-ins, and no page has a missing crayon" (seed: Int)
+    with scenarios {
+  set_time_limit(120s)
+  var rng = random.new(seed)
+  var drawing = drawings.random_drawing(edit rng)
+
+  // From one crayon to all but one, so that a colored one may have to do for every strong color.
+  var colored = Wax.all.filter(wax => wax is not :black | :gray | :white)
+  rng.shuffle(edit colored)
+  colored.truncate(rng.between(1, colored.size - 1))
+  missing = colored + [Wax.black, Wax.gray].filter(_ => rng.chance(0.5))
+  list = missing.map(wax => wax.caption).join(",")
+
+  // The markup keeps the picture's own color.
+  for edit figure in drawing.figures {
+    if not missing.has(figure.wax) { continue }
+    paint = Paint.from_css(figure.wax.css) else panic("it's a color")
+    figure.wax = Wax.all[Int(paint.with_stand_in(Tub.without([list])).crayon)]
+  }
+
+  with_tool(() => {
+    write_file("picture.svg", drawing.svg())
+    expect run_command("picture.svg -n 12 --without '{list}'").exit_code == 0
+    key = read_printout(saved("key.svg"))
+    expect_solvable(read_printout(saved("sheet.svg")), key)
+    drawing.expect_shown_by(key)
+    for page in [saved("sheet.svg"), saved("key.svg")] {
+      expect not missing.any(wax => page.contains(wax.swatch) or page.contains(">{wax.caption}<"))
+    }
   })
 }
 

@@ -36,6 +36,12 @@ awk 'BEGIN {
 "$PROGRAM" picture.svg --shards 1000000 --problems multiply:100 --tables 7 > out
 [ "$(sed -n 's/.*class="shard".*>\([0-9][0-9]*\)<.*/\1/p' key.svg | sort -u | wc -l)" -eq 100 ]
 
+# With one colored crayon left, nearly every square needs a stand-in.
+"$PROGRAM" picture.svg --without "red,dark red,orange,yellow,light green,green,dark green" \
+  --without "turquoise,light blue,dark blue,purple,lavender,magenta,pink,peach,tan,brown" \
+  --without black,gray > out
+grep -q 'Crayons: blue, white\.$' out
+
 # A heap of 300 triangles, whose edges cross tens of thousands of times.
 awk 'BEGIN {
   split("red blue yellow green", colors)
