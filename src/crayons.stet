@@ -50,6 +50,12 @@ pub data Tub { missing: List<Crayon> = [] }
 // White is bare paper, so no class lacks it.
 pub fn Tub.has(self, crayon: Crayon) -> Bool { crayon == :white or not @missing.has(crayon) }
 
+pub spec fn Tub.lacks(self, crayon: Crayon) -> Bool { @missing.has(crayon) and crayon != :white }
+
+spec fn Tub.lacks_every_color(self) -> Bool {
+  every crayon: Crayon { crayon is :black | :gray | :white or @lacks(crayon) }
+}
+
 pub data UnknownCrayon { name: Text }
 
 pub fn UnknownCrayon.message(self) -> Text {
@@ -108,6 +114,10 @@ pub const black_paint = Paint { color: colors.rgb(0, 0, 0), crayon: :black }
 
 // Swaps a missing crayon for the nearest in the tub that suits the color. If none does, it stays.
 pub fn Paint.with_stand_in(self, tub: Tub) -> Paint {
+  claim result.color == @color
+  claim if not tub.lacks(@crayon) { result.crayon == @crayon }
+  claim tub.lacks(result.crayon) == (is_strong(@color) and tub.lacks_every_color())
+
   if tub.has(@crayon) { return self }
 
   choices = Crayon.all.filter(crayon => tub.has(crayon) and crayon.suits(@color))

@@ -26,6 +26,11 @@ type Layer { crayon: Crayon, fill_rule: FillRule, edges: List<Edge>, bounds: Rec
 pub type FramedPicture { pub readonly frame: Rect, layers: List<Layer> }
 
 pub fn Picture.with_stand_ins(self, tub: Tub) -> Picture {
+  claim result.shapes.size == @shapes.size
+  claim every i in 0..@shapes.size {
+    identical(result.shapes[i], Shape { ..@shapes[i], paint: @shapes[i].paint.with_stand_in(tub) })
+  }
+
   shapes = @shapes.map(shape => Shape { ..shape, paint: shape.paint.with_stand_in(tub) })
   Picture { aspect: @aspect, shapes }
 }

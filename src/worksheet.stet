@@ -62,6 +62,12 @@ pub fn make(picture: Picture, request: Request) -> Worksheet {
     }
   }
 
+  // Neither a shard nor the legend has a crayon that the class doesn't.
+  claim if succeeds {
+    (every cell in result.cells { not request.tub.lacks(cell.shard.crayon) })
+      and every band in result.legend.bands { not request.tub.lacks(band.crayon) }
+  }
+
   claim if succeeds { result.lists_only_needed() }
   claim if succeeds { audit.has_no_gaps(result.shards(), result.page.frame) }
 
@@ -119,6 +125,9 @@ fn label_shards(
   }
 
   claim if succeeds { result.page == layout and result.lists_only_needed() }
+  claim if succeeds {
+    every cell in result.cells { pieces.has(cell.shard) }
+  }
 
   largest = choices.largest_operands()
   var cells = List<Cell>(), roomy = List<(Shard, labels.Setting)>()
@@ -130,6 +139,9 @@ fn label_shards(
     invariant every each in roomy {
       outlines.is_inside(each.1.box(largest.left, largest.right), each.0.region)
     }
+
+    invariant every cell in cells { pieces.has(cell.shard) }
+    invariant every each in roomy { pieces.has(each.0) }
 
     if labels.find_setting(shard.region, largest) is some(setting) {
       roomy.push((shard, setting))
@@ -145,6 +157,7 @@ fn label_shards(
     // The filled cells are sound whatever the legend is, and each label keeps them all so.
     invariant every cell in cells { is_sound(cell, dealt.legend, choices) }
 
+    invariant every cell in cells { pieces.has(cell.shard) }
     invariant every j in 0..i {
       any cell in cells {
         cell.label is not none and cell.shard.crayon == roomy[j].0.crayon
