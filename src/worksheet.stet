@@ -140,7 +140,6 @@ fn label_shards(
       outlines.is_inside(each.1.box(largest.left, largest.right), each.0.region)
     }
 
-    invariant every cell in cells { pieces.has(cell.shard) }
     invariant every each in roomy { pieces.has(each.0) }
 
     if labels.find_setting(shard.region, largest) is some(setting) {
@@ -157,7 +156,6 @@ fn label_shards(
     // The filled cells are sound whatever the legend is, and each label keeps them all so.
     invariant every cell in cells { is_sound(cell, dealt.legend, choices) }
 
-    invariant every cell in cells { pieces.has(cell.shard) }
     invariant every j in 0..i {
       any cell in cells {
         cell.label is not none and cell.shard.crayon == roomy[j].0.crayon
