@@ -38,6 +38,17 @@ With any of these options, the command says how much there is to draw from, so t
 
 It's a wrong command to give `--tables` without multiply or divide, or `--regroup` without add or subtract, or to leave a listed table or a kind with no problem. If there are fewer answers than crayons, the exit code is 1, and the message names the options to loosen.
 
+## Missing crayons
+`--without` lists the crayons that the class doesn't have, by their names in the legend.
+
+    out/color-by-answer pictures/fish.svg --without "tan,dark green"
+
+Case, order, repeats and spaces around the commas don't matter, and `darkgreen` means `dark green`. If the option is given twice, the lists add up. White is bare paper, so listing it changes nothing.
+
+A color whose crayon is missing gets a stand-in, which is the crayon that the class has that's nearest to the picture's own color. Every other color keeps its crayon. The stand-in is used everywhere, and the command says if colors now share a crayon.
+
+A gray's stand-in is always black, gray or white, so a pale gray may be left white. A strong color's is never one of those, so if they're all that's left and a strong color shows, the exit code is 1. "Colors" below says which are which. An empty list or an unknown name is a wrong command, and the message lists the crayons.
+
 ## Pictures
 A picture is an SVG file with a `viewBox`, like those in pictures/. It may have `polygon`, `polyline`, `rect`, `circle`, `ellipse`, and `path` with straight lines, in groups and with transforms. Each needs a plain `fill`, which becomes one of 21 crayons, and so does a plain `background` in the style of `<svg>`. Strokes and their markers are ignored. Curves, text, gradients, filters, blending, masks, style sheets and XML entities are refused. So is a shape that's moved or sized by CSS, as with `transform-origin` or a `transform` in its `style`. Large, angular shapes on a colored background hide best. A detail narrower than about a centimeter comes already filled.
 
@@ -50,7 +61,7 @@ Six rare features are beyond the program's limits, and are misread with no messa
 - a tag inside a processing instruction
 
 ## Colors
-A color's spread is the largest of its red, green and blue values, from 0 to 255, less the smallest. The rule is the same however the color is written.
+A color's spread is the largest of its red, green and blue values, from 0 to 255, less the smallest. The rule is the same however the color is written. This is what it gives when no crayon is missing.
 - A color with a spread of 16 or less is a gray. It becomes black if the average of its three values is under 80, white if that's 224 or more, and gray otherwise.
 - A color with a spread of 80 or more is strong. It never becomes black, gray or white, and gets the nearest of the other crayons.
 - For any other color, the nearest of all the crayons is a best guess: `slategray` becomes gray, and `beige` becomes white.
@@ -58,7 +69,9 @@ A color's spread is the largest of its red, green and blue values, from 0 to 255
 To be sure of a crayon, use its name, such as `brown` or `lightblue`. CSS has no `peach`, so write `peachpuff` for that one.
 
 ## What's proved
-A gray fill gets black, gray or white by the rule above, and a strong one never gets any of those.
+A gray fill gets black, gray or white by the rule above, and a strong one never gets any of those. A gray's stand-in is one of those three too, and a strong color's never is.
+
+Choosing stand-ins leaves a shape's crayon alone if the class has it. Every other shape gets one that the class has, unless its color is strong and only black, gray and white are left. That it's the nearest is only tested.
 
 The program only saves a file after finding that it isn't the picture that was read, and it changes files in no other way.
 
@@ -72,7 +85,8 @@ Here and below, points and places are a hundredth of a millimeter apart.
 
 ## What's checked for every sheet
 The program checks these as it runs. If one failed, it would stop with exit code 101 and save nothing. It's proved that no worksheet skips a check, and that one that passes keeps the rule.
-- A shard's crayon is that of the picture's topmost shape at each of its points, or white where there's no shape. That leaves out points within half a millimeter, across and down, of a shape's edge, even a covered one. So it says nothing about a detail under a millimeter wide. The picture here is the shapes as they were read, cropped and fitted to the page.
+- A shard's crayon is that of the picture's topmost shape at each of its points, or white where there's no shape. That leaves out points within half a millimeter, across and down, of a shape's edge, even a covered one. So it says nothing about a detail under a millimeter wide. The picture here is the shapes as they were read, given their stand-ins, cropped and fitted to the page.
+- No shard has a crayon that the class lacks, and so nor does the legend. This check alone stops with exit code 1, since it's how a strong color with no stand-in is found.
 - The shards leave no gap in the picture's frame, and each one's outline is closed.
 - A filled shard shares no edge with a shard of its color.
 - With one kind and one table, a sheet that has at least as many problems as there are allowed facts has every one of them.
@@ -91,6 +105,7 @@ Tests read the printed SVG back with their own geometry and arithmetic, and work
 - that each page asks the browser for its own size of paper
 - that each name in the legend matches its swatch, for all 21 crayons
 - that a color that isn't a gray gets the nearest crayon that the rule allows, and that a crayon's name means that crayon
+- that a stand-in is the nearest crayon that's allowed, and that the printed pages use it in place of the missing one
 - that shards are alike in size
 
 How well the subject hides, and that each swatch looks like its name, were judged by eye. Printing at full size was tried by hand, in Chromium alone.
