@@ -443,9 +443,7 @@ test "a strong color that's covered up or out of view needs no crayon" with scen
   })
 }
 
-test "any drawing is colored in with its stand-ins, and no page has a missing crayon" (seed: Int)
-    with scenarios {
-  set_time_limit(120s)
+fn expect_stand_ins_at_random(seed: Int) {
   var rng = random.new(seed)
   var drawing = drawings.random_drawing(edit rng)
 
@@ -465,7 +463,14 @@ test "any drawing is colored in with its stand-ins, and no page has a missing cr
 
   with_tool(() => {
     write_file("picture.svg", drawing.svg())
-    expect run_command("picture.svg -n 12 --without '{list}'").exit_code == 0
+    outcome = run_command("picture.svg -n 12 --without '{list}'")
+    unseen = refused(1, "none of the picture's filled shapes can be seen")
+    if run_command("picture.svg -n 12 --sheet usual --key usual-key") == unseen {
+      expect outcome == unseen
+      return
+    }
+
+    expect outcome.exit_code == 0
     key = read_printout(saved("key.svg"))
     expect_solvable(read_printout(saved("sheet.svg")), key)
     drawing.expect_shown_by(key)
@@ -473,6 +478,16 @@ test "any drawing is colored in with its stand-ins, and no page has a missing cr
       expect not missing.any(wax => page.contains(wax.swatch) or page.contains(">{wax.caption}<"))
     }
   })
+}
+
+test "any drawing is colored in with its stand-ins, and no page has a missing crayon" (seed: Int)
+    with scenarios {
+  set_time_limit(120s)
+  expect_stand_ins_at_random(seed)
+}
+
+test "a drawing with nothing in view is still refused when crayons are missing" with scenarios {
+  expect_stand_ins_at_random(2_121_952)
 }
 
 test "the help shows how to leave out crayons" with scenarios {
