@@ -27,6 +27,7 @@
 - `--tables` may have spaces around its commas, and `7-7` means 7. A message names all the tables and kinds that have no problem.
 - `--without` also takes "leave white", which is white's name in the legend. An empty entry, as in `red,` or `red,,blue`, is a wrong command.
 - A strong color has no stand-in if the class has no crayon but black, gray and white. No sheet is made if any shard has that color, even one that would come filled. A shape that's covered up or out of view doesn't stop a sheet.
+- A picture whose only paint in view is under about a millimeter wide, and white or with white as its stand-in, counts as having nothing in view.
 - Every shard needs room for the longest number that can come up left of the sign, together with the longest that can come up right of it. A problem is printed at about 9 to 12 points, on one line, or as a column where that allows larger print.
 - A shard under 40% of the usual size also joins a neighbor of its color, even if a label would fit.
 - `--shards` is a target. There are fewer if labels wouldn't fit in shards that small, and more if the picture has more patches of color.

@@ -454,23 +454,27 @@ fn expect_stand_ins_at_random(seed: Int) {
   missing = colored + [Wax.black, Wax.gray].filter(_ => rng.chance(0.5))
   list = missing.map(wax => wax.caption).join(",")
 
-  // The markup keeps the picture's own color.
+  original = drawing.svg()
   for edit figure in drawing.figures {
     if not missing.has(figure.wax) { continue }
     paint = Paint.from_css(figure.wax.css) else panic("it's a color")
-    figure.wax = Wax.all[Int(paint.with_stand_in(Tub.without([list])).crayon)]
+    stand_in = Wax.all[Int(paint.with_stand_in(Tub.without([list])).crayon)]
+    figure.markup = figure.markup.replace("'{figure.wax.css}'", "'{stand_in.css}'")
+    figure.wax = stand_in
   }
 
   with_tool(() => {
-    write_file("picture.svg", drawing.svg())
+    write_file("picture.svg", original)
+    write_file("redrawn.svg", drawing.svg())
     outcome = run_command("picture.svg -n 12 --without '{list}'")
     unseen = refused(1, "none of the picture's filled shapes can be seen")
-    if run_command("picture.svg -n 12 --sheet usual --key usual-key") == unseen {
+    if run_command("redrawn.svg -n 12 --sheet redrawn --key redrawn-key") == unseen {
       expect outcome == unseen
       return
     }
 
     expect outcome.exit_code == 0
+    expect saved("sheet.svg") == saved("redrawn") and saved("key.svg") == saved("redrawn-key")
     key = read_printout(saved("key.svg"))
     expect_solvable(read_printout(saved("sheet.svg")), key)
     drawing.expect_shown_by(key)
@@ -488,6 +492,10 @@ test "any drawing is colored in with its stand-ins, and no page has a missing cr
 
 test "a drawing with nothing in view is still refused when crayons are missing" with scenarios {
   expect_stand_ins_at_random(2_121_952)
+}
+
+test "a lone sliver whose stand-in is white is refused, as a white one is" with scenarios {
+  expect_stand_ins_at_random(1_468_509_144)
 }
 
 test "the help shows how to leave out crayons" with scenarios {
