@@ -124,6 +124,14 @@ fn Drawing.has_near(self, key: Printout, spot: Spot, swatch: Str) -> Bool {
     }
   }
 
+  // Both diagonals can miss a hairline's tip, but it's wider where it leaves the square.
+  for step in -100..=100 {
+    along = F64(step) / 10.0
+    for (x, y) in [(along, -10.0), (along, 10.0), (-10.0, along), (10.0, along)] {
+      if @swatch_at(key, (spot.0 + x, spot.1 + y)) == swatch { return true }
+    }
+  }
+
   false
 }
 

@@ -498,6 +498,10 @@ test "a lone sliver whose stand-in is white is refused, as a white one is" with 
   expect_stand_ins_at_random(1_468_509_144)
 }
 
+test "the tip of a white hairline stays white among stand-ins" with scenarios {
+  expect_stand_ins_at_random(1_245_321)
+}
+
 test "the help shows how to leave out crayons" with scenarios {
   with_tool(() => {
     expect run_command("--help").stdout.contains(`--without "peach,dark green"`)
