@@ -69,26 +69,26 @@ A color's spread is the largest of its red, green and blue values, from 0 to 255
 To be sure of a crayon, use its name, such as `brown` or `lightblue`. CSS has no `peach`, so write `peachpuff` for that one.
 
 ## What's proved
-A gray fill gets black, gray or white by the rule above, and a strong one never gets any of those. A gray's stand-in is one of those three too, and a strong color's never is.
+The proofs start from the picture and the options as they were read, and end before the pages are written as SVG. The reading and the writing are only tested. Where a rule speaks of points or places, it means those on a grid of hundredths of a millimeter.
+
+A gray fill gets black, gray or white by the rule under "Colors", and a strong one never gets any of those. A gray's stand-in is one of those three too, and a strong color's never is.
 
 Choosing stand-ins leaves a shape's crayon alone if the class has it. Every other shape gets one that the class has, unless its color is strong and only black, gray and white are left. That it's the nearest is only tested.
 
 The program only saves a file after finding that it isn't the picture that was read, and it changes files in no other way.
 
-These hold for every worksheet that's made, before it's written as SVG.
+These hold for every sheet that's made.
 - Each problem's answer is in exactly one range of the legend, and that range's crayon is its shard's. The legend lists no other crayons.
 - Each answer is right, and is a whole number above zero. Each problem is of a kind that was asked for, within its limit, and keeps to the chosen tables, regrouping and smallest number.
-- All of the box that's set aside for a label is in its shard, and no point of the shard's outline is in the box.
-- A shard only comes filled if the box for the largest numbers that may come up fits nowhere in it, as a row or a column, in any size of print that's used. Those are the largest on the left of any allowed problem and the largest on the right of any, which needn't be the same problem.
-
-Here and below, points and places are a hundredth of a millimeter apart.
+- The box that's set aside for a problem is wholly inside its shard, and doesn't touch the shard's outline. That the printed text stays in the shard is only tested.
+- A shard only comes filled if the box for the longest numbers fits nowhere in it, as a row or a column, in any size of print that's used. That box holds the longest number allowed left of the sign together with the longest allowed right of it, even if no one problem has both.
 
 ## What's checked for every sheet
-The program checks these as it runs. If one failed, it would stop with exit code 101 and save nothing. It's proved that no worksheet skips a check, and that one that passes keeps the rule.
-- A shard's crayon is that of the picture's topmost shape at each of its points, or white where there's no shape. That leaves out points within half a millimeter, across and down, of a shape's edge, even a covered one. So it says nothing about a detail under a millimeter wide. The picture here is the shapes as they were read, given their stand-ins, cropped and fitted to the page.
+The program checks these as it runs. If one failed, it would stop with exit code 101 and save nothing. It's proved that no sheet skips a check, and that a sheet that passes keeps the rule.
+- All over a shard, its crayon is that of the picture's topmost shape, or white where there's no shape. The picture here already has its stand-ins, and is cropped and fitted to the page. Points within half a millimeter, across and down, of any shape's edge aren't checked, even if the edge is covered. So nor is a detail under a millimeter wide.
 - No shard has a crayon that the class lacks, and so nor does the legend. This check alone stops with exit code 1, since it's how a strong color with no stand-in is found.
 - The shards leave no gap in the picture's frame, and each one's outline is closed.
-- A filled shard shares no edge with a shard of its color.
+- A filled shard shares no edge with a shard of its color. But a gap that's too thin to see can keep two shards apart, so a large subject that's drawn as many small shapes may come filled.
 - With one kind and one table, a sheet that has at least as many problems as there are allowed facts has every one of them.
 - The legend's ranges have no gaps or overlaps, none is empty, and no crayon has two.
 
