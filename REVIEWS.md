@@ -57,3 +57,61 @@ These look deliberate, but could hurt a teacher. Each was seen, with exit code 0
 - **A color's name and its number can get different crayons.** `brown` is brown, but `#a52a2a` is dark red. `lavender` is lavender, but `#e6e6fa` is white. README.md advises names, but also says that the rule is the same however the color is written.
 - **A second `--tables` silently replaces the first,** though a second `--without` adds to it.
 - **The six rare features in README.md** are all still misread, as it says.
+
+## 2027-01-07, second review, at e07535e
+The code is the same as above, and those findings aren't repeated. Tried, with `stet build`:
+- The sheet as a child sees it. About 1,000 sheets were flood-filled with their lines at the printed width, to find closed cells with no problem. Seven were then confirmed by eye in Chromium.
+- About 200,000 runs on regular drawings and the samples, over many seeds and numbers of shards: nested squares, flags, checkerboards, quilts and outlined shapes. One picture panicked, which is bug 2.
+- 654 real SVG files, mostly icons. 630 were refused with a reason, and the keys of the other 24 have the shapes that Chromium shows. Also 40 odd files, with CDATA, `<title/>`, other encodings and the like.
+- Repeats and the mix of kinds on 1,260 sheets, where no kind was left out. The crayons for about 120 everyday colors. Repeated options, extreme seeds and odd output names. Printing upright to PDF gave one page of the right size on both papers.
+
+### Bugs, worst first
+**1. Many sheets have a closed cell with no problem and no fill, so a child can't tell its color.** The sample pictures show it, even with README.md's first command.
+- Input: each of these, after `tmp/main`. A place is in mm from the page's left and top.
+
+| Arguments | The empty cell is at | It spans | The key has it | In the file it's part of |
+|-|-|-|-|-|
+| `pictures/fish.svg` | 139, 196 | 34 × 6 mm | tan | 10 − 6 |
+| `pictures/rocket.svg --seed 11` | 172, 158 | 23 × 31 mm | dark blue | 11 + 3 |
+| `pictures/cat.svg --seed 82` | 45, 83 | 20 × 32 mm | lavender | 18 − 3 |
+| `pictures/fish.svg --seed 66 --without black,gray` | 46, 172 | 14 × 27 mm | light blue | 17 + 1 |
+
+- Right answer: every cell that the printed lines enclose has a problem or comes filled, so that a child who gets the sums right gets the picture. Those are rules 4 and 2 in NOTES.md.
+- It did: exit 0, with no warning. In the file, the cell reaches its problem through a neck that's narrower than the printed line of 0.28 mm. On the page it's shut off by solid ink. The cat's is about as large as a usual shard.
+- The last sheet's heading says "Leave empty shapes white", so it tells the child the wrong color.
+- How often: of the three samples with seeds 1 to 100 and no other option, 41 of the 300 sheets have such a cell of 25 mm² or more, and 27 have one of 50 mm² or more.
+- A picture can bring it on too. This one's small red square is an empty cell of 8 × 8 mm, under "Leave empty shapes white". Each of seeds 1 to 20 gave an empty cell.
+
+      <svg xmlns="http://www.w3.org/2000/svg" viewBox="0 0 100 100">
+      <rect width="100" height="100" fill="skyblue"/>
+      <rect x="30" y="30" width="40" height="40" fill="red"/>
+      <rect x="26" y="26" width="4.1" height="4.1" fill="red"/>
+      <rect x="40" y="40" width="2" height="2" fill="white"/></svg>
+
+**2. A picture of ten nested squares panics.** It's rare: one seed in 1,000 for this picture, and none at the default 80 shards.
+- Input: save what this prints as p.svg, and run `tmp/main p.svg --shards 200 --seed 13`.
+
+      print('<svg xmlns="http://www.w3.org/2000/svg" viewBox="0 0 100 100">')
+      for i in range(10):
+          print(f'<rect x="{5*i}" y="{5*i}" width="{100-10*i}" height="{100-10*i}" fill="{("red","blue")[i%2]}"/>')
+      print('</svg>')
+
+- Right answer: a sheet, as with seeds 12 and 14. The picture and the options are plainly allowed.
+- It did: exit 101 and nothing saved, with `Panic at src/worksheet.stet:109 "each shard has the picture's color"`.
+
+**3. A command that's refused still saves a file.**
+- Input: `tmp/main pictures/fish.svg --sheet key.svg`, where there's no key.svg yet. `--sheet a.svg --key a.svg` does the same.
+- Right answer: the refusal with nothing saved, as for any other wrong command. At the least, the message says that the sheet was saved, as it does when only the key can't be.
+- It did: exit 2 with `--sheet and --key are the same file`, and left the uncolored sheet in key.svg. No older file is lost.
+
+**4. Two more rare styles are misread with no message,** like those in the first review's bug 3.
+- Input: a blue rectangle that fills a view of 100 and a red square on it, with `style="border-radius:50%"` on `<svg>`, or else `style="position:absolute;clip:rect(0,50px,50px,0)"`.
+- Right answer: a refusal, as for `clip-path`, or Chromium's picture. That's round for the first, and only a corner for the second.
+- It did: exit 0, with the whole square picture.
+
+### For the owner to decide
+These look deliberate, but could hurt a teacher. Each was seen, with exit code 0.
+- **A thin outline isn't filled if it touches a wide patch of its color.** Draw a black square of 52 under a yellow one of 50, with a black door of 12 × 20 that touches the rim, in a view of 100. The 2 mm rim prints as a bare double line around the house. It gives the shape away, and a child has to follow it around to the door to learn its color. The spec allows the joining, but README.md says that a detail narrower than about a centimeter comes filled.
+- **One problem can be a third of the sheet.** `pictures/cat.svg -p divide --tables 7` has 42 ÷ 7 in 27 of its 84 shards, and 56 ÷ 7 in one. The printed "10 different problems" suggests about eight of each.
+- **Pale colors lose their hue.** A pale yellow `#fff9c4` square on a pale green `#ccffcc` ground becomes peach on white. README.md calls these a best guess, and only the list of crayons hints at it.
+- **A second `--problems` or `--regroup` silently replaces the first,** as `--tables` does. So `-p add -p multiply` gives no additions.
