@@ -67,7 +67,7 @@ test "what can't be done is explained, and nothing is saved" with scenarios {
   })
 }
 
-test "neither the picture nor the sheet is overwritten" with scenarios {
+test "the picture isn't overwritten" with scenarios {
   with_tool(() => {
     write_file("key.svg", flag)
     for arguments in ["flag.svg --sheet flag.svg", "flag.svg --key ./flag.svg", "key.svg"] {
@@ -78,9 +78,14 @@ test "neither the picture nor the sheet is overwritten" with scenarios {
     }
 
     expect saved("flag.svg") == flag and saved("key.svg") == flag
-    expect run_command("flag.svg --sheet a --key ./a")
+  })
+}
+
+test "one new file for both the sheet and its key is refused, and nothing is saved" with scenarios {
+  with_tool(() => {
+    expect run_command("flag.svg {each("--sheet key.svg", "--sheet a.svg --key ./a.svg")}")
       == refused(2, "--sheet and --key are the same file")
-    expect not saved("a").contains("Answer key")
+    expect ["a.svg", "sheet.svg", "key.svg"].all(name => read_file(name) is none)
   })
 }
 
