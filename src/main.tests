@@ -1,6 +1,6 @@
 // These tests run the real main on a simulated machine.
 import random
-import server/scenarios { CommandResult, read_file, run_command, write_file }
+import server/scenarios { CommandResult, main_host, read_file, run_command, write_file }
 import ./crayons { Crayon, Paint }
 import ./drawings
 import ./printout { Wax, expect_solvable, read_printout }
@@ -86,6 +86,33 @@ test "one new file for both the sheet and its key is refused, and nothing is sav
     expect run_command("flag.svg {each("--sheet key.svg", "--sheet a.svg --key ./a.svg")}")
       == refused(2, "--sheet and --key are the same file")
     expect ["a.svg", "sheet.svg", "key.svg"].all(name => read_file(name) is none)
+  })
+}
+
+fn all_files() -> Map<Text, List<u8>> { main_host().edit_disk(disk => copy disk.files) }
+
+test "whatever the files are called, a command that fails saves nothing, or says that it did"
+    with scenarios {
+  set_time_limit(120s)
+  names = [
+    "a.svg", "./a.svg", "work/../a.svg", "A.svg", "work/old.svg", "flag.svg", "nowhere/a.svg",
+  ]
+  (sheet, key, ignores_case) = (each(names), each(names), each(false, true))
+  with_tool(() => {
+    write_file("work/old.svg", "old")
+    main_host().edit_disk(disk => { disk.ignores_case = ignores_case })
+    before = all_files()
+    outcome = run_command("flag.svg -n 1 --sheet {sheet} --key {key}")
+    if outcome.exit_code == 0 {
+      expect saved(sheet).contains("Name ___") and saved(key).contains("Answer key")
+      return
+    }
+
+    is_changed = all_files() != before
+    expect is_changed == outcome.stderr.contains("the sheet was saved")
+
+    // Only the disk knows whether case matters.
+    if is_changed and outcome.exit_code == 2 { expect ignores_case and [sheet, key].has("A.svg") }
   })
 }
 
