@@ -19,6 +19,8 @@ It saves the uncolored sheet.svg and the colored key.svg, replacing any that are
 
 The default is `add,subtract`, in about 80 shards. The exit code is 1 if no sheet can be made from the picture, 2 for a wrong command or a file that can't be read, and 3 if saving failed.
 
+A command that's refused saves nothing, and it's a wrong command to name one file for both the sheet and the key. But two names for a new file can't always be matched until it exists, as when one is a link to the other, or they differ in case on a disk that ignores it. The exit code is then still 2, and the message says that the sheet was saved.
+
 ## Practicing chosen facts
 Three options narrow `--problems`, whose limits still apply. They work together.
 
@@ -95,6 +97,7 @@ The program checks these as it runs. If one failed, it would stop with exit code
 ## What's only tested
 Tests read the printed SVG back with their own geometry and arithmetic, and work the sheet as a child would. They do that for generated drawings too, with polygons, paths, rectangles and ellipses, every crayon, kind of problem and paper, both fill rules, and views from tall to wide. Those and other tests cover:
 - that a sheet is made at all, and passes the checks above
+- that a command that fails saves nothing, or says that the sheet was saved
 - that shapes, their fills and options are read correctly, and that the shapes are fitted to the page
 - that the counts of problems and answers are exact, and that choices are refused just when they should be, for having no problem or too few answers
 - that a sample picture takes under two seconds, with very wide and very narrow choices

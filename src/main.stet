@@ -18,7 +18,7 @@ claim before io.save(target, _) {
   any io.read_text(picture) returned _ { io.is_same_file(picture, target) returned false }
 }
 
-claim never uses files except [io.read_text, io.is_same_file, io.save]
+claim never uses files except [io.read_text, io.is_same_file, io.is_within, io.save]
 
 // Hides a picture in shards, and gives each a problem whose answer selects its crayon.
 data Options {
@@ -86,6 +86,8 @@ fn make_worksheet(picture: Picture, request: Request) -> Worksheet {
   made
 }
 
+const only_the_sheet = "the sheet was saved, but not its key"
+
 fn save_both(made: Worksheet, seed: Int, picture: Path, sheet: Path, key: Path) {
   claim before io.save(target, _) { io.is_same_file(picture, target) returned false }
 
@@ -96,15 +98,28 @@ fn save_both(made: Worksheet, seed: Int, picture: Path, sheet: Path, key: Path) 
     )
   }
 
-  one_file = stop(:bad_command, "--sheet and --key are the same file")
-  if io.is_same_file(sheet, key) { fail one_file }
+  if is_one_file(sheet, key) {
+    fail stop(:bad_command, "--sheet and --key are the same file")
+  }
+
   io.save(sheet, svg_writer.draw(made, :sheet, seed))
 
-  // Two names for a new file can only be compared once it exists.
-  if io.is_same_file(sheet, key) { fail one_file }
-  io.save(key, svg_writer.draw(made, :key, seed)) catch e {
-    fail stop(:not_saved, "the sheet was saved, but not its key: {e}")
+  {
+    // Some names for a new file can only be compared once it exists, as on a disk that ignores
+    // case.
+    if io.is_same_file(sheet, key) {
+      fail stop(:bad_command, "{only_the_sheet}: --sheet and --key are the same file")
+    }
+
+    io.save(key, svg_writer.draw(made, :key, seed))
+  } catch io.Error(e) {
+    fail stop(:not_saved, "{only_the_sheet}: {e}")
   }
+}
+
+// The file needn't exist yet.
+fn is_one_file(first: Path, second: Path) -> Bool {
+  io.is_same_file(first, second) or (io.is_within(first, second) and io.is_within(second, first))
 }
 
 fn summary(made: Worksheet) -> Text {

@@ -20,4 +20,17 @@ code=0
 grep -q 'would overwrite the picture' err
 cmp mine.svg "$pictures/fish.svg"
 
+# A link to a folder is followed before anything is saved, but one to a missing file isn't.
+ln -s . here
+ln -s new.svg ahead.svg
+code=0
+"$PROGRAM" mine.svg --sheet new.svg --key here/new.svg 2> err || code=$?
+[ "$code" = 2 ]
+[ ! -e new.svg ]
+code=0
+"$PROGRAM" mine.svg --sheet new.svg --key ahead.svg 2> err || code=$?
+[ "$code" = 2 ]
+grep -q 'the sheet was saved, but not its key' err
+grep -q 'Name ___' new.svg
+
 "$PROGRAM" --help | grep -q usage
