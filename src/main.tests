@@ -389,6 +389,23 @@ test "a missing crayon's colors get the nearest that the class has" with scenari
   })
 }
 
+test "with eight crayons, the sky stays blue, and each pale color keeps its hue" with scenarios {
+  with_tool(() => {
+    missing = "dark red,light green,dark green,turquoise,light blue,dark blue,lavender,magenta,pink,peach,tan,gray"
+    fills = "skyblue lightgreen plum pink peachpuff tan".words().list()
+    expect summary_of_stripes(fills, "--without '{missing}'")
+      == "6 problems, and 0 shards already filled. Crayons: blue, brown, green, orange, purple, red.\n"
+  })
+}
+
+test "a pale color whose usual stand-in is missing too gets the nearest" with scenarios {
+  with_tool(() => {
+    options = "--without turquoise,peach,orange,tan"
+    expect summary_of_stripes(["turquoise", "peachpuff", "red"], options)
+      == "3 problems, and 0 shards already filled. Crayons: blue, red, white.\n"
+  })
+}
+
 test "a speck joins the neighbor whose crayon stands in for its own" with scenarios {
   with_tool(() => {
     speck = "<rect x='20' y='20' width='2' height='2' fill='darkgreen'/>"
