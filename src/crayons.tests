@@ -115,7 +115,27 @@ test "a strong color isn't given black, gray or white, even when they're all tha
   expect stand_in("#4f7f9e", colored) == :gray
 }
 
-test "a color keeps its crayon, or gets the nearest in the tub that it may have" (
+// The table in README.md.
+const first_choices: [(Crayon, Crayon); 7] = [
+  (:light_blue, :blue),
+  (:turquoise, :blue),
+  (:light_green, :green),
+  (:lavender, :purple),
+  (:pink, :red),
+  (:peach, :orange),
+  (:tan, :brown),
+]
+
+test "a pale crayon's first choice stands in for it, whatever else is missing" (
+  is_missing: [Bool; 21],
+) {
+  (pale, first) = each(first_choices)
+  missing =
+    Crayon.all.filter(crayon => crayon == pale or (crayon != first and is_missing[Int(crayon)]))
+  expect stand_in("{pale.color()}", missing) == first
+}
+
+test "a color keeps its crayon, or gets its first choice, or the nearest that it may have" (
   level: u8,
   middle: u8,
   order: u8,
@@ -135,6 +155,12 @@ test "a color keeps its crayon, or gets the nearest in the tub that it may have"
 
   if allowed.has(usual) or allowed.is_empty() {
     expect crayon == usual
+    return
+  }
+
+  if first_choices.first_where(pair => pair.0 == usual and allowed.has(pair.1))
+      is some((_, first)) {
+    expect crayon == first
     return
   }
 
