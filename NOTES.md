@@ -1,7 +1,6 @@
 # Notes
 
 ## Open questions
-- Should a stand-in be allowed to break rules 8 and 9? The ticket for `--without` asks for the nearest crayon that the class has, which for a pale gray can be light blue, and for a strong color can be gray. It doesn't name those rules, so they win: a gray gets the nearest of black, gray and white, and a strong color the nearest of the others.
 - Should a sheet be refused when stand-ins leave it all one color? A black cat on bare paper, without black and gray, is all white. It's made, with the usual line that colors became white, as it is for a beige cat.
 
 ## Rules that must always hold
@@ -13,7 +12,7 @@
 6. The class only gets the kinds of problems that the teacher asked for, and every answer is a whole number above zero.
 7. The teacher's picture is never overwritten.
 8. A gray part of the picture is only colored black, gray or white. README.md says which colors are grays, and which are strong.
-9. A strongly colored part is never colored black, gray or white.
+9. A strongly colored part is never colored black, gray or white. This rule and rule 8 hold for stand-ins too.
 10. No child gets a problem outside the chosen tables, regrouping or smallest number.
 11. A sheet for one table and one kind leaves out none of its facts, if it has enough problems. 7 × 8 and 8 × 7 are one fact.
 12. No sheet asks a child for a crayon that the class doesn't have. Every class has white, which is bare paper.

@@ -47,7 +47,18 @@ It's a wrong command to give `--tables` without multiply or divide, or `--regrou
 
 Case, order, repeats and spaces around the commas don't matter, and `darkgreen` means `dark green`. If the option is given twice, the lists add up. White is bare paper, so listing it changes nothing.
 
-A color whose crayon is missing gets a stand-in, which is the crayon that the class has that's nearest to the picture's own color. Every other color keeps its crayon. The stand-in is used everywhere, and the command says if colors now share a crayon.
+A color whose crayon is missing gets a stand-in. These come first, if the class has them:
+
+| Missing | Stand-in |
+|-|-|
+| light blue, turquoise | blue |
+| light green | green |
+| lavender | purple |
+| pink | red |
+| peach | orange |
+| tan | brown |
+
+Otherwise it's the crayon that the class has that's nearest to the picture's own color. That's a best guess, so look at the key. Every other color keeps its crayon. The stand-in is used everywhere, and the command says if colors now share a crayon.
 
 A gray's stand-in is always black, gray or white, so a pale gray may be left white. A strong color's is never one of those, so if they're all that's left and a strong color shows, the exit code is 1. "Colors" below says which are which. An empty list or an unknown name is a wrong command, and the message lists the crayons.
 
@@ -75,7 +86,7 @@ The proofs start from the picture and the options as they were read, and end bef
 
 A gray fill gets black, gray or white by the rule under "Colors", and a strong one never gets any of those. A gray's stand-in is one of those three too, and a strong color's never is.
 
-Choosing stand-ins leaves a shape's crayon alone if the class has it. Every other shape gets one that the class has, unless its color is strong and only black, gray and white are left. That it's the nearest is only tested.
+Choosing stand-ins leaves a shape's crayon alone if the class has it. Every other shape gets one that the class has, unless its color is strong and only black, gray and white are left. That it's the table's, or else the nearest, is only tested.
 
 The program only saves a file after finding that it isn't the picture that was read, and it changes files in no other way.
 
@@ -108,7 +119,7 @@ Tests read the printed SVG back with their own geometry and arithmetic, and work
 - that each page asks the browser for its own size of paper
 - that each name in the legend matches its swatch, for all 21 crayons
 - that a color that isn't a gray gets the nearest crayon that the rule allows, and that a crayon's name means that crayon
-- that a stand-in is the nearest crayon that's allowed, and that the printed pages use it in place of the missing one
+- that a stand-in is the one in the table, or else the nearest crayon that's allowed, and that the printed pages use it in place of the missing one
 - that shards are alike in size
 
 How well the subject hides, and that each swatch looks like its name, were judged by eye. Printing at full size was tried by hand, in Chromium alone.

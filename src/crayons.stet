@@ -112,7 +112,19 @@ pub fn Paint.from_css(text: Str) -> Paint? {
 
 pub const black_paint = Paint { color: colors.rgb(0, 0, 0), crayon: :black }
 
-// Swaps a missing crayon for the nearest in the tub that suits the color. If none does, it stays.
+// The nearest crayon to a pale one is often of another hue, such as green for the sky.
+table first_choice(missing: Crayon) -> Crayon? {
+  :light_blue or :turquoise => :blue
+  :light_green              => :green
+  :lavender                 => :purple
+  :pink                     => :red
+  :peach                    => :orange
+  :tan                      => :brown
+  else                      => none
+}
+
+// Swaps a missing crayon for one in the tub that suits the color: its first choice, or else the
+// nearest. If none suits, it stays.
 pub fn Paint.with_stand_in(self, tub: Tub) -> Paint {
   claim result.color == @color
   claim if not tub.lacks(@crayon) { result.crayon == @crayon }
@@ -122,7 +134,9 @@ pub fn Paint.with_stand_in(self, tub: Tub) -> Paint {
 
   choices = Crayon.all.filter(crayon => tub.has(crayon) and crayon.suits(@color))
   if choices.is_empty() { return self }
-  Paint { color: @color, crayon: nearest(@color, choices) }
+
+  first = choices.first_where(crayon => crayon == first_choice(@crayon))
+  Paint { color: @color, crayon: first else nearest(@color, choices) }
 }
 
 // Returns the crayons that the color may get when none is missing.
