@@ -440,6 +440,30 @@ test "the teacher is told when a stand-in disappears into the bare paper" with s
   })
 }
 
+fn one_color(missing: Str) -> CommandResult {
+  refused(1, "without {missing}, the whole sheet would be one color")
+}
+
+test "a picture that stand-ins would erase is refused, and nothing is saved" with scenarios {
+  with_tool(() => {
+    square = "<rect x='20' y='20' width='50' height='50' fill='#ccc'/>"
+    field = "<rect width='100' height='100' fill='green'/>"
+    speck = "<rect x='20' y='20' width='2' height='2' fill='darkgreen'/>"
+    (body, list, named) = each(
+      (square[..], "gray", "gray"),
+      ("{field}{speck}"[..], "dark green", "dark green"),
+      (
+        "{speck}{square}<rect width='9' height='9'/>"[..],
+        "tan,gray,dark green,black",
+        "black and gray",
+      ),
+    )
+    write_file("picture.svg", "<svg viewBox='0 0 100 100'>{body}</svg>")
+    expect run_command("picture.svg --without '{list}'") == one_color(named)
+    expect read_file("sheet.svg") is none and read_file("key.svg") is none
+  })
+}
+
 test "listing white or an unused crayon changes nothing" with scenarios {
   with_tool(() => {
     body = "<rect width='1' height='2' fill='red'/>"
