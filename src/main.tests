@@ -516,6 +516,67 @@ test "a strong color that's covered up or out of view needs no crayon" with scen
   })
 }
 
+// Returns the names of the crayons that a key shows, in order. White and filled shards count.
+fn crayons_shown(path: Str) -> List<Text> {
+  fills = read_printout(saved(path)).shards.map(shard => shard.fill)
+  Wax.all.filter(wax => fills.has(wax.swatch)).map(wax => "{wax.caption}").sorted()
+}
+
+// The refusal is due if stand-ins leave one crayon where the plain key has more.
+fn refusal_for_one_color(plain_key: Str, missing: [Wax]) -> CommandResult? {
+  shown = crayons_shown(plain_key)
+  if shown.size < 2 { return none }
+  one_color(shown.filter(name => missing.any(wax => wax.caption == name)).join(" and "))
+}
+
+type Part = stripe | speck | out_of_view | backdrop
+
+test "missing crayons never turn a picture into a sheet of one color" (seed: Int) with scenarios {
+  set_time_limit(120s)
+  var rng = random.new(seed), body = "", redrawn = ""
+  families: List<List<Wax>> = [
+    [:black, :gray, :white],
+    [:light_blue, :turquoise, :blue],
+    [:pink, :red, :dark_red],
+  ]
+  family = families[rng.below(families.size)]
+  missing = [Wax.tan] + family.filter(wax => wax != :white and rng.chance(0.6))
+  list = missing.map(wax => wax.caption).join(",")
+  for x in 0..3 {
+    place = match if x == 0 { Part.backdrop } else { Part.all[rng.below(4)] } {
+      :stripe => "x='{30 * x}' width='20' height='100'"
+      :speck => "x='{30 * x}' y='9' width='2' height='2'"
+      :out_of_view => "x='200' width='20' height='100'"
+      :backdrop => "width='100' height='{if rng.chance(0.7) { 100 } else { 50 }}'"
+    }
+
+    wax = family[rng.below(3)]
+    body.add("<rect {place} fill='{wax.css}'/>")
+    redrawn.add("<rect {place} fill='{stand_in_for(wax, list).css}'/>")
+  }
+
+  with_tool(() => {
+    for (name, shapes) in [("picture", body), ("redrawn", redrawn)] {
+      write_file("{name}.svg", "<svg viewBox='0 0 100 100'>{shapes}</svg>")
+      expect run_command("{name}.svg -n 1 --sheet {name} --key {name}-key").exit_code == 0
+    }
+
+    outcome = run_command("picture.svg -n 1 --without '{list}'")
+    if crayons_shown("redrawn-key").size == 1
+        and refusal_for_one_color("picture-key", missing) is some(refusal) {
+      expect outcome == refusal
+      expect read_file("sheet.svg") is none and read_file("key.svg") is none
+    } else {
+      expect outcome.exit_code == 0 and saved("key.svg") == saved("redrawn-key")
+    }
+  })
+}
+
+fn stand_in_for(wax: Wax, list: Str) -> Wax {
+  paint = Paint.from_css(wax.css) else panic("it's a color")
+  Wax.all[Int(paint.with_stand_in(Tub.without([list])).crayon)]
+}
+
 fn expect_stand_ins_at_random(seed: Int) {
   var rng = random.new(seed)
   var drawing = drawings.random_drawing(edit rng)
@@ -530,8 +591,7 @@ fn expect_stand_ins_at_random(seed: Int) {
   original = drawing.svg()
   for edit figure in drawing.figures {
     if not missing.has(figure.wax) { continue }
-    paint = Paint.from_css(figure.wax.css) else panic("it's a color")
-    stand_in = Wax.all[Int(paint.with_stand_in(Tub.without([list])).crayon)]
+    stand_in = stand_in_for(figure.wax, list)
     figure.markup = figure.markup.replace("'{figure.wax.css}'", "'{stand_in.css}'")
     figure.wax = stand_in
   }
