@@ -1,8 +1,5 @@
 # Notes
 
-## Open questions
-- Should a sheet be refused when stand-ins leave it all one color? A black cat on bare paper, without black and gray, is all white. It's made, with the usual line that colors became white, as it is for a beige cat.
-
 ## Rules that must always hold
 1. Every problem's answer belongs to exactly one crayon on the sheet.
 2. That crayon is the picture's color at that shard, or its stand-in if the class lacks it, so a child who gets the sums right gets the picture.
@@ -17,6 +14,7 @@
 11. A sheet for one table and one kind leaves out none of its facts, if it has enough problems. 7 × 8 and 8 × 7 are one fact.
 12. No sheet asks a child for a crayon that the class doesn't have. Every class has white, which is bare paper.
 13. A color whose crayon the class has keeps that crayon.
+14. Missing crayons never turn a picture into a sheet of one color.
 
 ## Other rules
 - The legend's ranges run from the lowest answer to the highest with no gaps. Each crayon has one range. A crayon that has more shards tends to get more answers, and one that's only in filled shards isn't listed.
@@ -26,7 +24,7 @@
 - `--tables` may have spaces around its commas, and `7-7` means 7. A message names all the tables and kinds that have no problem.
 - `--without` also takes "leave white", which is white's name in the legend. An empty entry, as in `red,` or `red,,blue`, is a wrong command.
 - A strong color has no stand-in if the class has no crayon but black, gray and white. No sheet is made if any shard has that color, even one that would come filled. A shape that's covered up or out of view doesn't stop a sheet.
-- A picture whose only paint in view is under about a millimeter wide, and white or with white as its stand-in, counts as having nothing in view.
+- A picture whose only paint in view is under about a millimeter wide, and white, counts as having nothing in view.
 - Every shard needs room for the longest number that can come up left of the sign, together with the longest that can come up right of it. A problem is printed at about 9 to 12 points, on one line, or as a column where that allows larger print.
 - A shard under 40% of the usual size also joins a neighbor of its color, even if a label would fit.
 - `--shards` is a target. There are fewer if labels wouldn't fit in shards that small, and more if the picture has more patches of color.

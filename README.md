@@ -62,6 +62,8 @@ Otherwise it's the crayon that the class has that's nearest to the picture's own
 
 A gray's stand-in is always black, gray or white, so a pale gray may be left white. A strong color's is never one of those, so if they're all that's left and a strong color shows, the exit code is 1. "Colors" below says which are which. An empty list or an unknown name is a wrong command, and the message lists the crayons.
 
+If stand-ins would leave the sheet all one crayon, where it would have shown two or more, no sheet is made. White and filled shards count. The exit code is 1, and the message names the missing crayons that the sheet would have shown.
+
 ## Pictures
 A picture is an SVG file with a `viewBox`, like those in pictures/. It may have `polygon`, `polyline`, `rect`, `circle`, `ellipse`, and `path` with straight lines, in groups and with transforms. Each needs a plain `fill`, which becomes one of 21 crayons, and so does a plain `background` in the style of `<svg>`. Strokes and their markers are ignored. Curves, text, gradients, filters, blending, masks, style sheets and XML entities are refused. So is a shape that's moved or sized by CSS, as with `transform-origin` or a `transform` in its `style`. Large, angular shapes on a colored background hide best. A detail narrower than about a centimeter comes already filled.
 
@@ -120,6 +122,7 @@ Tests read the printed SVG back with their own geometry and arithmetic, and work
 - that each name in the legend matches its swatch, for all 21 crayons
 - that a color that isn't a gray gets the nearest crayon that the rule allows, and that a crayon's name means that crayon
 - that a stand-in is the one in the table, or else the nearest crayon that's allowed, and that the printed pages use it in place of the missing one
+- that a sheet is refused just when stand-ins would leave it all one color
 - that shards are alike in size
 
 How well the subject hides, and that each swatch looks like its name, were judged by eye. Printing at full size was tried by hand, in Chromium alone.

@@ -69,7 +69,8 @@ fn load_picture(path: Path, name: Str) -> Picture {
   picture
 }
 
-fn make_worksheet(picture: Picture, request: Request) -> Worksheet {
+// `picture` is the original with its stand-ins.
+fn make_worksheet(original: Picture, picture: Picture, request: Request) -> Worksheet {
   made = worksheet.make(picture, request) catch e {
     fail stop(:unusable_picture, match e {
       NoRoom(_) => "no part of the picture has room for a problem"
@@ -78,12 +79,28 @@ fn make_worksheet(picture: Picture, request: Request) -> Worksheet {
     })
   }
 
+  if Set.of(made.cells.map(cell => cell.shard.crayon)).size == 1 {
+    refuse_if_erased(original, request)
+  }
+
   is_all_white = made.cells.all(cell => cell.shard.crayon == :white)
   if is_all_white and not picture.framed(made.page.frame).coverage().has(true) {
     fail stop(:unusable_picture, "none of the picture's filled shapes can be seen")
   }
 
   made
+}
+
+// A sheet of one crayon is only made of a picture that would have given one anyway.
+fn refuse_if_erased(original: Picture, request: Request) {
+  if original.shapes.all(shape => request.tub.has(shape.paint.crayon)) { return }
+
+  shown = worksheet.crayons_shown(original, request.paper)
+  missing = shown.filter(crayon => not request.tub.has(crayon))
+  if shown.size > 1 and not missing.is_empty() {
+    names = missing.map(crayon => crayon.title).sorted().join(" and ")
+    fail stop(:unusable_picture, "without {names}, the whole sheet would be one color")
+  }
 }
 
 const only_the_sheet = "the sheet was saved, but not its key"
@@ -151,7 +168,8 @@ fn read_choices(options: Options) -> Choices {
 fn run(options: Options) {
   choices = read_choices(options)
   tub = Tub.without(options.without) catch e { fail stop(:bad_command, "--without: {e.message()}") }
-  picture = load_picture(options.picture.path(), options.picture.text()).with_stand_ins(tub)
+  original = load_picture(options.picture.path(), options.picture.text())
+  picture = original.with_stand_ins(tub)
   request = Request {
     choices,
     tub,
@@ -160,7 +178,7 @@ fn run(options: Options) {
     seed: options.seed,
   }
 
-  made = make_worksheet(picture, request)
+  made = make_worksheet(original, picture, request)
   sheet: Path = options.sheet?.path() else "sheet.svg"
   key: Path = options.key?.path() else "key.svg"
   save_both(made, options.seed, options.picture.path(), sheet, key) catch io.Error(e) {

@@ -409,9 +409,9 @@ test "a pale color whose usual stand-in is missing too gets the nearest" with sc
 test "a speck joins the neighbor whose crayon stands in for its own" with scenarios {
   with_tool(() => {
     speck = "<rect x='20' y='20' width='2' height='2' fill='darkgreen'/>"
-    field = "<rect width='100' height='100' fill='green'/>"
+    field = "<rect width='100' height='50' fill='green'/>"
     expect summary_of("0 0 100 100", "{field}{speck}", `--without "dark green"`)
-      == "1 problem, and 0 shards already filled. Crayons: green.\nMore than one of the picture's colors became green.\n"
+      == "2 problems, and 0 shards already filled. Crayons: green, white.\nMore than one of the picture's colors became green.\n"
   })
 }
 
@@ -435,8 +435,9 @@ test "colors that now share a crayon only need one answer between them" with sce
 
 test "the teacher is told when a stand-in disappears into the bare paper" with scenarios {
   with_tool(() => {
-    expect summary_of("0 0 2 2", "<rect width='1' height='2'/>", "--without black,gray")
-      == "1 problem, and 0 shards already filled. Crayons: white.\nMore than one of the picture's colors became white.\n"
+    body = "<rect width='1' height='2'/><rect x='2' width='1' height='2' fill='red'/>"
+    expect summary_of("0 0 3 2", body, "--without black,gray")
+      == "2 problems, and 0 shards already filled. Crayons: red, white.\nMore than one of the picture's colors became white.\n"
   })
 }
 
@@ -601,7 +602,15 @@ fn expect_stand_ins_at_random(seed: Int) {
     write_file("redrawn.svg", drawing.svg())
     outcome = run_command("picture.svg -n 12 --without '{list}'")
     unseen = refused(1, "none of the picture's filled shapes can be seen")
-    if run_command("redrawn.svg -n 12 --sheet redrawn --key redrawn-key") == unseen {
+    is_unseen = run_command("redrawn.svg -n 12 --sheet redrawn --key redrawn-key") == unseen
+    if (is_unseen or crayons_shown("redrawn-key").size == 1)
+        and run_command("picture.svg -n 12 --sheet plain --key plain-key") != unseen
+        and refusal_for_one_color("plain-key", missing) is some(refusal) {
+      expect outcome == refusal
+      return
+    }
+
+    if is_unseen {
       expect outcome == unseen
       return
     }
@@ -627,7 +636,7 @@ test "a drawing with nothing in view is still refused when crayons are missing" 
   expect_stand_ins_at_random(2_121_952)
 }
 
-test "a lone sliver whose stand-in is white is refused, as a white one is" with scenarios {
+test "a lone sliver whose stand-in is white is refused" with scenarios {
   expect_stand_ins_at_random(1_468_509_144)
 }
 

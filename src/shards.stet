@@ -10,12 +10,16 @@ const hair = mm / 20
 
 pub data Shard { crayon: Crayon, region: Region }
 
+// Returns the regions between the shapes' edges.
+pub fn uncut(picture: FramedPicture) -> List<Shard> {
+  colored(planar.regions(picture.lines()), picture)
+}
+
 // Returns the frame's sides, and the lines along which the picture changes from one crayon to
 // another.
 pub fn borders(picture: FramedPicture) -> List<Edge> {
   var borders = List<Edge>()
-  for _, same_color in colored(planar.regions(picture.lines()), picture)
-      .group_by(shard => shard.crayon) {
+  for _, same_color in uncut(picture).group_by(shard => shard.crayon) {
     borders.append(Region.enclosed_by(same_color.flat_map(shard => shard.region.edges)).edges)
   }
 

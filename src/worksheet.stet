@@ -84,8 +84,7 @@ pub fn make(picture: Picture, request: Request) -> Worksheet {
   }
 
   var rng = random.new(request.seed)
-  crayon_count = Set.of(picture.shapes.map(shape => shape.paint.crayon) + [Crayon.white]).size
-  layout = page.lay_out(request.paper, picture.aspect, crayon_count)
+  layout = page_for(picture, request.paper)
   framed = picture.framed(layout.frame)
   largest = request.choices.largest_operands()
   frame_area = F64(layout.frame.width() * layout.frame.height())
@@ -112,6 +111,17 @@ pub fn make(picture: Picture, request: Request) -> Worksheet {
   if request.choices.misses_a_fact(made.problems()) { panic("each of the table's facts is dealt") }
 
   made
+}
+
+fn page_for(picture: Picture, paper: Paper) -> Page {
+  crayon_count = Set.of(picture.shapes.map(shape => shape.paint.crayon) + [Crayon.white]).size
+  page.lay_out(paper, picture.aspect, crayon_count)
+}
+
+// Returns the crayons that the picture's sheet would show, including white and those that come
+// filled.
+pub fn crayons_shown(picture: Picture, paper: Paper) -> Set<Crayon> {
+  Set.of(shards.uncut(picture.framed(page_for(picture, paper).frame)).map(shard => shard.crayon))
 }
 
 fn label_shards(
