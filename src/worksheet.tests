@@ -153,3 +153,19 @@ test "any drawing, on any paper and with any problems, gives a sheet that colors
 test "a hairline that ends at the frame doesn't take the paper's color" {
   expect_faithful_at_random(16_747_546)
 }
+
+fn square(corner: F64, side: F64, wax: Wax) -> drawings.Figure {
+  far = corner + side
+  drawings.polygon([(corner, corner), (far, corner), (far, far), (corner, far)], wax, false)
+}
+
+test "ten nested squares give a sheet that colors in as they do" {
+  figures = List.filled_by(10, i => {
+    square(5.0 * F64(i), 100.0 - 10.0 * F64(i), if i % 2 == 0 { :red } else { :blue })
+  })
+
+  _ = expect_faithful(
+    Drawing { corner: (0.0, 0.0), size: (100.0, 100.0), figures },
+    Request { choices: Choices(problems.parse_kinds("add,subtract")), shard_count: 200, seed: 13 },
+  )
+}
