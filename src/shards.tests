@@ -81,3 +81,20 @@ test "a hairline at the frame has the picture's color, and not the paper's" {
   )
   expect crayon_of(Region { edges: hairline }, picture) == :red
 }
+
+type Offset = Int where -3 <= it <= 3
+
+test "cutting never moves any area to another crayon, however thin the pieces" (
+  offsets: List<(Offset, Bool)>,
+) {
+  picture = framed("<rect width='5' height='10' fill='red'/><rect y='5' width='10' height='5'/>")
+  cuts = offsets.map(((offset, is_level)) => {
+    if is_level {
+      line(0, 500 + offset, 1000, 500 + offset)
+    } else {
+      line(500 + offset, 0, 500 + offset, 1000)
+    }
+  })
+
+  expect describe(join_small(cut(picture, cuts), _ => true)) == "black 50, red 25, white 25"
+}
