@@ -1,3 +1,4 @@
+import ./outlines
 import ./sketch { at, line, rectangle }
 
 fn areas(lines: [Edge]) -> List<F64> { regions(lines).map(region => region.area()).sorted() }
@@ -42,5 +43,30 @@ test "any lines divide a square with no gap or overlap" (
 
   for i in 0..144 {
     expect enlarged.count(region => region.has(at(i % 12 * 997 + 401, i / 12 * 997 + 613))) == 1
+  }
+}
+
+test "a cut leaves out what's around a region and in its holes" {
+  frame = Region {
+    edges: rectangle(0, 0, 9, 9) + rectangle(3, 3, 6, 6).map(edge => edge.reversed()),
+  }
+
+  pieces = cut([frame], rectangle(4, -2, 20, 20) + rectangle(1, 1, 2, 2))
+  expect pieces.map(piece => piece.region.area()).sorted() == [1.0, 32.0, 39.0]
+}
+
+test "any cut keeps each piece within rounding of its source, and loses none" (
+  borders: List<(Coordinate, Coordinate, Coordinate, Coordinate)>,
+  cuts: List<(Coordinate, Coordinate, Coordinate, Coordinate)>,
+) {
+  wholes = regions(rectangle(0, 0, 12, 12) + borders.map(((a, b, c, d)) => line(a, b, c, d)))
+  pieces = cut(wholes, cuts.map(((a, b, c, d)) => line(a, b, c, d)))
+  expect pieces.sum(piece => piece.region.area()) == 144.0
+  for piece in pieces {
+    source = wholes[piece.source]
+    for edge in piece.region.edges {
+      around = geometry.Rect.around(edge.start, 1, 1)
+      expect source.has(edge.start) or not outlines.all_miss(source.edges, around)
+    }
   }
 }

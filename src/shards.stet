@@ -10,25 +10,26 @@ const hair = mm / 20
 
 pub data Shard { crayon: Crayon, region: Region }
 
-// Returns the regions between the shapes' edges.
-pub fn uncut(picture: FramedPicture) -> List<Shard> {
-  colored(planar.regions(picture.lines()), picture)
+// Returns the picture's patches of one crayon, which fill its frame.
+pub fn patches(picture: FramedPicture) -> List<Shard> {
+  merged(planar.regions(picture.lines())
+    .map(region => Shard { crayon: crayon_of(region, picture), region }))
 }
 
-// Returns the frame's sides, and the lines along which the picture changes from one crayon to
-// another.
-pub fn borders(picture: FramedPicture) -> List<Edge> {
-  var borders = List<Edge>()
-  for _, same_color in uncut(picture).group_by(shard => shard.crayon) {
-    borders.append(Region.enclosed_by(same_color.flat_map(shard => shard.region.edges)).edges)
-  }
+// Joins all the neighbors that have the same crayon.
+fn merged(shards: [Shard]) -> List<Shard> {
+  by_crayon = shards.group_by(shard => shard.crayon).map((crayon, alike) => {
+    Shard { crayon, region: Region.enclosed_by(alike.flat_map(shard => shard.region.edges)) }
+  })
 
-  borders
+  cut(by_crayon, [])
 }
 
-// No region may reach across one of the picture's borders.
-pub fn colored(regions: [Region], picture: FramedPicture) -> List<Shard> {
-  regions.map(region => Shard { crayon: crayon_of(region, picture), region })
+// Each piece keeps its shard's crayon. The picture isn't asked again, since a sliver may be too
+// thin to have a point of its own.
+pub fn cut(shards: [Shard], lines: [Edge]) -> List<Shard> {
+  planar.cut(shards.map(shard => shard.region), lines)
+    .map(piece => Shard { ..shards[piece.source], region: piece.region })
 }
 
 // The point is in the region, and over a hair away from its outline and from every shape's edge.

@@ -12,25 +12,24 @@ fn describe(shards: [Shard]) -> Text {
   shards.map(shard => "{shard.crayon.name} {shard.region.area() / 10_000.0}").sorted().join(", ")
 }
 
-fn cut(picture: FramedPicture, cuts: [Edge]) -> List<Shard> {
-  colored(planar.regions(borders(picture) + cuts), picture)
-}
-
 test "covered edges, and edges within one color, leave no border" {
   picture = framed("""
     <rect x='1' y='1' width='2' height='2' fill='blue'/>
     <rect width='4' height='10' fill='red'/><rect x='3' width='2' height='10' fill='#f00'/>
     <rect x='7' y='7' width='1' height='2' fill='green'/>
     """)
-  expect describe(cut(picture, [])) == "green 2, red 50, white 48"
+  expect describe(patches(picture)) == "green 2, red 50, white 48"
 }
 
 test "a small shard joins its own color, and stays if it has no such neighbor" {
   picture = framed(
     "<rect width='4' height='10' fill='red'/><rect x='4' width='1' height='10' fill='blue'/>"
   )
-  shards =
-    cut(picture, [line(300, 0, 300, 1000), line(400, 500, 500, 500), line(700, 0, 700, 1000)])
+  shards = cut(patches(picture), [
+    line(300, 0, 300, 1000),
+    line(400, 500, 500, 500),
+    line(700, 0, 700, 1000),
+  ])
   expect describe(shards) == "blue 5, blue 5, red 10, red 30, white 20, white 30"
   expect describe(join_small(shards, region => region.area() < 150_000.0))
     == "blue 10, red 40, white 20, white 30"
@@ -38,13 +37,13 @@ test "a small shard joins its own color, and stays if it has no such neighbor" {
 
 test "shards that only share a corner don't join" {
   picture = framed("<rect width='5' height='5'/><rect x='5' y='5' width='5' height='5'/>")
-  expect describe(join_small(cut(picture, []), _ => true))
+  expect describe(join_small(patches(picture), _ => true))
     == "black 25, black 25, white 25, white 25"
 }
 
 test "a hairline through the middle of a shard doesn't decide its color" {
   picture = framed("<polygon points='5,1 5,5 5.01,9' fill='red'/>")
-  expect cut(picture, []).max_by(shard => shard.region.area())?.crayon == :white
+  expect patches(picture).max_by(shard => shard.region.area())?.crayon == :white
 }
 
 type Spacing = Int where 20 <= it <= 500
@@ -96,5 +95,6 @@ test "cutting never moves any area to another crayon, however thin the pieces" (
     }
   })
 
-  expect describe(join_small(cut(picture, cuts), _ => true)) == "black 50, red 25, white 25"
+  expect describe(join_small(cut(patches(picture), cuts), _ => true))
+    == "black 50, red 25, white 25"
 }

@@ -4,7 +4,6 @@ import random
 import ./cracks { Gait, Start, heading_of, turn_between }
 import ./geometry { Edge, Rect, Region }
 import ./picture { FramedPicture }
-import ./planar
 import ./shards { Shard }
 import ./splitting { Splitter }
 
@@ -25,46 +24,42 @@ pub fn shatter(
   has_room: fn(Region) -> Bool,
   edit rng: random.Rng,
 ) -> List<Shard> {
-  borders = shards.borders(picture)
-  gait = Gait.of(outlines(borders, picture.frame))
-  slabs = planar.regions(borders + faults(picture.frame, usual_area, gait, edit rng))
-  joined = join_small(slabs, picture, usual_area, has_room).map(shard => shard.region)
-  join_small(split_large(joined, usual_area, gait, edit rng), picture, usual_area, has_room)
+  patches = shards.patches(picture)
+  gait = Gait.of(outlines(patches.flat_map(patch => patch.region.edges), picture.frame))
+  slabs = shards.cut(patches, faults(picture.frame, usual_area, gait, edit rng))
+  joined = join_small(slabs, usual_area, has_room)
+  join_small(split_large(joined, usual_area, gait, edit rng), usual_area, has_room)
 }
 
-fn join_small(
-  regions: [Region],
-  picture: FramedPicture,
-  usual_area: F64,
-  has_room: fn(Region) -> Bool,
-) -> List<Shard> {
+fn join_small(pieces: [Shard], usual_area: F64, has_room: fn(Region) -> Bool) -> List<Shard> {
   shards.join_small(
-    shards.colored(regions, picture),
+    pieces,
     region => region.area() < min_share * usual_area or not has_room(region),
   )
 }
 
 fn split_large(
-  take start: List<Region>,
+  take start: List<Shard>,
   usual_area: F64,
   gait: Gait,
   edit rng: random.Rng,
-) -> List<Region> {
-  var regions = start
+) -> List<Shard> {
+  var pieces = start
   for _ in 0..max_rounds {
-    large = regions.filter(region => region.area() > max_share * usual_area)
+    large = pieces.filter(shard => shard.region.area() > max_share * usual_area)
     if large.is_empty() { break }
 
-    var lines = regions.flat_map(region => region.edges)
-    splitter = Splitter { gait, usual_area, arriving: lines.group_by(edge => edge.end) }
-    for region in large {
-      if splitter.split(region, edit rng) is some(crack) { lines.extend(crack.edges) }
+    arriving = pieces.flat_map(shard => shard.region.edges).group_by(edge => edge.end)
+    splitter = Splitter { gait, usual_area, arriving }
+    var lines = List<Edge>()
+    for shard in large {
+      if splitter.split(shard.region, edit rng) is some(crack) { lines.extend(crack.edges) }
     }
 
-    regions = planar.regions(lines)
+    pieces = shards.cut(pieces, lines)
   }
 
-  regions
+  pieces
 }
 
 // Returns the runs of the borders that aren't along the frame.

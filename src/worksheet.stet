@@ -121,7 +121,7 @@ fn page_for(picture: Picture, paper: Paper) -> Page {
 // Returns the crayons that the picture's sheet would show, including white and those that come
 // filled.
 pub fn crayons_shown(picture: Picture, paper: Paper) -> Set<Crayon> {
-  Set.of(shards.uncut(picture.framed(page_for(picture, paper).frame)).map(shard => shard.crayon))
+  Set.of(shards.patches(picture.framed(page_for(picture, paper).frame)).map(shard => shard.crayon))
 }
 
 fn label_shards(
