@@ -178,6 +178,20 @@ test "a gray speck comes filled with gray" with scenarios {
   })
 }
 
+test "squares that only overlap at a corner each get a problem, or come filled" with scenarios {
+  with_tool(() => {
+    first = "<rect width='50.05' height='50.05' fill='red'/>"
+    second = "<rect x='49.95' y='49.95' width='50.05' height='50.05' fill='red'/>"
+    expect summary_of("0 0 100 100", "{sky}{first}{second}")
+      == "4 problems, and 0 shards already filled. Crayons: light blue, red.\n"
+
+    large = "<rect x='50' y='50' width='50' height='50' fill='red'/>"
+    small = "<rect x='47' y='47' width='3.1' height='3.1' fill='red'/>"
+    expect summary_of("0 0 100 100", "{sky}{large}{small}")
+      == "2 problems, and 1 shard already filled. Crayons: light blue, red.\n"
+  })
+}
+
 test "the list of crayons keeps grays and colors apart" with scenarios {
   with_tool(() => {
     (left, right, crayons) = each(
