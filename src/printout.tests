@@ -4,12 +4,13 @@ import html
 
 pub type Spot = (F64, F64)
 
-pub data Piece { rings: List<List<Spot>>, fill: Text, words: List<Text> = [], ink: List<Spot> = [] }
+pub data Piece { rings: List<List<Spot>>, fill: Text, stroke: F64 = 0.0, words: List<Text> = [], ink: List<Spot> = [] }
 
 pub data Printout {
   size: Text = "",
   style: Text = "",
   frame: List<F64> = [],
+  frame_stroke: F64 = 0.0,
   shards: List<Piece> = [],
   crayons: List<Piece> = [],
 }
@@ -61,10 +62,12 @@ pub fn read_printout(svg: Str) -> Printout {
         }
         "rect" => if tag.get("x") is not none {
           printout.frame = ["x", "y", "width", "height"].map(name => number(tag.get(name)))
+          printout.frame_stroke = number(tag.get("stroke-width"))
         }
         "path" => piece = Piece {
           rings: if group == "shard" { rings_of(tag.get("d") else "") } else { [] },
           fill: tag.get("fill") else "",
+          stroke: number(tag.get("stroke-width")),
         }
         "text" => if tag.get("textlength") is some(length) {
           (x, y, size) = (number(tag.get("x")), number(tag.get("y")), number(tag.get("font-size")))

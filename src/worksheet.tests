@@ -1,3 +1,4 @@
+import ./blanks { expect_one_problem_per_shape }
 import ./drawings { Drawing }
 import ./printout { Printout, Wax, expect_solvable, read_printout, sides }
 import ./problems
@@ -63,6 +64,7 @@ fn expect_faithful(drawing: Drawing, request: Request) -> Printout {
   sheet = read_printout(svg_writer.draw(made, :sheet, 1))
   key = read_printout(svg_writer.draw(made, :key, 1))
   expect_solvable(sheet, key)
+  expect_one_problem_per_shape(sheet)
   drawing.expect_shown_by(key)
 
   // A shard only comes filled if it has no neighbor of its color.
@@ -168,4 +170,33 @@ test "ten nested squares give a sheet that colors in as they do" {
     Drawing { corner: (0.0, 0.0), size: (100.0, 100.0), figures },
     Request { choices: Choices(problems.parse_kinds("add,subtract")), shard_count: 200, seed: 13 },
   )
+}
+
+table Sample | svg: Str   | filled_count: Int {
+  cat        | cat_svg    | 0
+  fish       | fish_svg   | 1
+  rocket     | rocket_svg | 0
+}
+
+const cat_svg: Str = embed "../pictures/cat.svg"
+const fish_svg: Str = embed "../pictures/fish.svg"
+const rocket_svg: Str = embed "../pictures/rocket.svg"
+
+// Only the fish's eye is too small for a problem.
+fn expect_no_empty_shape(sample: Sample, seed: Int) {
+  request = Request { choices: Choices(problems.parse_kinds("add,subtract")), seed }
+  sheet =
+    read_printout(svg_writer.draw(make(svg_reader.read_picture(sample.svg), request), :sheet, seed))
+  expect_one_problem_per_shape(sheet)
+  expect sheet.shards.count(shard => shard.words.is_empty()) == sample.filled_count
+}
+
+test "no sample has an empty shape, or a filled shard in place of one" (sample: Sample, seed: Int) {
+  set_time_limit(120s)
+  expect_no_empty_shape(sample, seed)
+}
+
+test "the sheets that were reported have no empty shape" {
+  (sample, seed) = each((Sample.cat, 82), (Sample.fish, 1), (Sample.rocket, 11))
+  expect_no_empty_shape(sample, seed)
 }
