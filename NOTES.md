@@ -4,7 +4,7 @@
 1. Every problem's answer belongs to exactly one crayon on the sheet.
 2. That crayon is the picture's color at that shard, or its stand-in if the class lacks it, so a child who gets the sums right gets the picture.
 3. A label stays inside its shard, and no line runs through it.
-4. Every shard has a problem or comes already filled. It's only filled if it's too small for a label and has no neighbor of its color to join.
+4. Every shard has a problem or comes already filled. It's only filled if it's too small for a label and has no neighbor of its color to join. Patches that meet only at a closed opening aren't neighbors.
 5. The shards cover the whole picture, with no gaps and no overlaps.
 6. The class only gets the kinds of problems that the teacher asked for, and every answer is a whole number above zero.
 7. The teacher's picture is never overwritten.
@@ -15,6 +15,7 @@
 12. No sheet asks a child for a crayon that the class doesn't have. Every class has white, which is bare paper.
 13. A color whose crayon the class has keeps that crayon.
 14. Missing crayons never turn a picture into a sheet of one color.
+15. Every shape that a child can see and color has exactly one problem, or comes filled. That's each closed shape that could hold a 2 mm square, with the lines as printed. An opening with under half a millimeter of blank paper is closed.
 
 ## Other rules
 - The legend's ranges run from the lowest answer to the highest with no gaps. Each crayon has one range. A crayon that has more shards tends to get more answers, and one that's only in filled shards isn't listed.
@@ -27,6 +28,7 @@
 - A picture whose only paint in view is under about a millimeter wide, and white, counts as having nothing in view.
 - Every shard needs room for the longest number that can come up left of the sign, together with the longest that can come up right of it. A problem is printed at about 9 to 12 points, on one line, or as a column where that allows larger print.
 - A shard under 40% of the usual size also joins a neighbor of its color, even if a label would fit.
+- To allow for rounding, an opening with up to 0.52 mm of blank paper may count as closed. A part of the picture behind a closed opening is a shard of its own if it's about a millimeter wide or more. A thinner part, such as a line between two shapes, stays with the largest shape that it leads to.
 - `--shards` is a target. There are fewer if labels wouldn't fit in shards that small, and more if the picture has more patches of color.
 - Where no shape covers the picture, it's white. White shards get problems too, and the legend says "leave white".
 - The teacher is told when several colors become one crayon, even those of shapes that are covered up or out of view. The paper counts as one of them, if a patch of it over about a millimeter wide is bare.

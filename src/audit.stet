@@ -152,13 +152,20 @@ proof fn some_shard_winds(pieces: [Shard], point: Point) {
     or any shard in pieces { outlines.encloses(shard.region, point) }
 }
 
-// The shard shares no edge with one of its color.
+// The shard shares no edge with one of its color, but for those under a millimeter long, as the
+// line across a neck is.
 pub spec fn stands_alone(shard: Shard, pieces: [Shard]) -> Bool {
   every other in pieces {
     other.crayon != shard.crayon or every edge in shard.region.edges {
-      not other.region.edges.has(Edge { start: edge.end, end: edge.start })
+      is_under_a_millimeter(edge)
+        or not other.region.edges.has(Edge { start: edge.end, end: edge.start })
     }
   }
+}
+
+spec fn is_under_a_millimeter(edge: Edge) -> Bool {
+  (dx, dy) = (edge.end.x - edge.start.x, edge.end.y - edge.start.y)
+  dx * dx + dy * dy < 100 * 100
 }
 
 pub fn stand_alone(filled: [Shard], pieces: [Shard]) -> Bool {
@@ -168,6 +175,8 @@ pub fn stand_alone(filled: [Shard], pieces: [Shard]) -> Bool {
 
   taken = Set.of(pieces.flat_map(shard => shard.region.edges.map(edge => (shard.crayon, edge))))
   filled.all(
-    shard => shard.region.edges.all(edge => not taken.has((shard.crayon, edge.reversed())))
+    shard => shard.region.edges.all(
+      edge => edge.squared_length() < mm * mm or not taken.has((shard.crayon, edge.reversed()))
+    )
   )
 }

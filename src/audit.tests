@@ -59,3 +59,12 @@ test "a filled shard beside one of its own color is caught" {
   expect stand_alone(pieces[2..], pieces)
   expect not stand_alone([pieces[each(0, 1)], pieces[2]], pieces)
 }
+
+test "a filled shard may meet one of its color at a neck, but not along a millimeter" {
+  side = each(99, 100)
+  pieces = [0, side].map(left => {
+    Shard { crayon: :red, region: Region { edges: rectangle(left, 0, left + side, side) } }
+  })
+
+  expect stand_alone(pieces, pieces) == (side == 99)
+}

@@ -42,7 +42,8 @@ pub fn whole(length: F64) -> Int {
 
 pub fn Edge.dx(self) -> Int { @end.x - @start.x }
 pub fn Edge.dy(self) -> Int { @end.y - @start.y }
-pub fn Edge.length(self) -> F64 { F64(@dx() * @dx() + @dy() * @dy()).sqrt() }
+pub fn Edge.squared_length(self) -> Int { @dx() * @dx() + @dy() * @dy() }
+pub fn Edge.length(self) -> F64 { F64(@squared_length()).sqrt() }
 pub fn Edge.reversed(self) -> Edge { Edge { start: @end, end: @start } }
 
 // Positive if the point is to the right of the edge's line, negative if it's to the left, and zero

@@ -7,6 +7,10 @@ const legend_gap = 5 * mm
 const entry_width = 37 * mm
 const entry_height = 11 * mm
 
+// How thickly the sheet's shards and its frame are outlined.
+pub const line_width = 28
+pub const frame_line_width = 50
+
 pub table Paper | short_side: Int | long_side: Int {
   letter        | 21_590          | 27_940
   a4            | 21_000          | 29_700

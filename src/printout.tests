@@ -4,7 +4,13 @@ import html
 
 pub type Spot = (F64, F64)
 
-pub data Piece { rings: List<List<Spot>>, fill: Text, stroke: F64 = 0.0, words: List<Text> = [], ink: List<Spot> = [] }
+pub data Piece {
+  rings: List<List<Spot>>,
+  fill: Text,
+  stroke: F64 = 0.0,
+  words: List<Text> = [],
+  ink: List<Spot> = [],
+}
 
 pub data Printout {
   size: Text = "",

@@ -1,6 +1,7 @@
 // Shards, which are regions of one color, and how the small ones join their neighbors.
 import ./crayons { Crayon }
 import ./geometry { Edge, Point, Rect, Region, mm }
+import ./necks
 import ./outlines
 import ./picture { FramedPicture }
 import ./planar
@@ -8,12 +9,19 @@ import ./planar
 // Rounding seldom moves an edge this far.
 const hair = mm / 20
 
-pub data Shard { crayon: Crayon, region: Region }
+// The line across a neck is shorter than this, even beside the frame and after rounding.
+const max_neck = F64(mm)
 
-// Returns the picture's patches of one crayon, which fill its frame.
+// `patch` numbers the closed shape of the uncut picture that the shard is part of.
+pub data Shard { crayon: Crayon, region: Region, patch: Int = 0 }
+
+// Returns the picture's patches of one crayon, which fill its frame. Each would print as one closed
+// shape.
 pub fn patches(picture: FramedPicture) -> List<Shard> {
-  merged(planar.regions(picture.lines())
-    .map(region => Shard { crayon: crayon_of(region, picture), region }))
+  colored = planar.regions(picture.lines())
+    .map(region => Shard { crayon: crayon_of(region, picture), region })
+  found = severed(merged(colored), picture.frame)
+  List.filled_by(found.size, patch => Shard { ..found[patch], patch })
 }
 
 // Joins all the neighbors that have the same crayon.
@@ -28,8 +36,15 @@ fn merged(shards: [Shard]) -> List<Shard> {
 // Each piece keeps its shard's crayon. The picture isn't asked again, since a sliver may be too
 // thin to have a point of its own.
 pub fn cut(shards: [Shard], lines: [Edge]) -> List<Shard> {
-  planar.cut(shards.map(shard => shard.region), lines)
-    .map(piece => Shard { ..shards[piece.source], region: piece.region })
+  pieces_of(shards, planar.cut(shards.map(shard => shard.region), lines))
+}
+
+fn severed(shards: [Shard], frame: Rect) -> List<Shard> {
+  pieces_of(shards, necks.sever(shards.map(shard => shard.region), frame))
+}
+
+fn pieces_of(shards: [Shard], pieces: [planar.Piece]) -> List<Shard> {
+  pieces.map(piece => Shard { ..shards[piece.source], region: piece.region })
 }
 
 // The point is in the region, and over a hair away from its outline and from every shape's edge.
@@ -71,13 +86,19 @@ fn vote(lines: [Edge], picture: FramedPicture) -> Crayon {
   votes.entry_list().max_by(entry => entry.value)?.key else panic("a region has edges")
 }
 
-// Joins each shard that's too small to neighbors of its color, until it's large enough or has none
-// left.
-pub fn join_small(shards: [Shard], is_too_small: fn(Region) -> Bool) -> List<Shard> {
-  var mosaic = Mosaic(shards.sorted_by(shard => shard.region.area()))
-  for id in 0..shards.size {
-    while mosaic.best_neighbor(id) is some(neighbor) and is_too_small(mosaic.shard(id).region) {
-      mosaic.join(id, neighbor)
+// Joins each shard that's too small to its neighbors, until it's large enough or has none left. A
+// join that makes a neck is a last resort, and more follow until the neck is gone. At worst that
+// takes the whole patch, which has none.
+pub fn join_small(shards: [Shard], frame: Rect, is_too_small: fn(Region) -> Bool) -> List<Shard> {
+  var mosaic = Mosaic(severed(shards, frame).sorted_by(shard => shard.region.area()))
+  for id in 0..mosaic.shards.size {
+    while mosaic.neighbors(id) is [best, ..] {
+      region = mosaic.shard(id).region
+      if not is_too_small(region) and not necks.is_pinched(region, frame, :exact) { break }
+
+      open = mosaic.neighbors(id)
+        .first_where(other => not necks.is_pinched(mosaic.union(id, other), frame, :cautious))
+      mosaic.join(id, open else best)
     }
   }
 
@@ -102,22 +123,33 @@ fn Mosaic.shard(self, id: Int) -> read Shard {
   @shards.get(id) else panic("an edge's owner hasn't been joined to another shard")
 }
 
-// Prefers a long common border and a small neighbor, which keep shards compact and alike in size.
-// A shard that's already been joined to another has no neighbors.
-fn Mosaic.best_neighbor(self, id: Int) -> Int? {
-  shard = try @shards.get(id)
+// The best come first. A long common border and a small neighbor keep shards compact and alike in
+// size. A shard that's already been joined to another has no neighbors.
+fn Mosaic.neighbors(self, id: Int) -> List<Int> {
+  shard = @shards.get(id) else return []
   var shared = Map<Int, F64>()
   for edge in shard.region.edges {
-    if @owners.get(edge.reversed()) is some(other) and @shard(other).crayon == shard.crayon {
+    if @owners.get(edge.reversed()) is some(other) and shard.can_join(@shard(other), edge) {
       shared.get_or_insert(other, 0.0) += edge.length()
     }
   }
 
-  shared.entry_list().max_by(entry => entry.value / @shard(entry.key).region.area().sqrt())?.key
+  shared.entry_list()
+    .sorted_by(entry => -entry.value / @shard(entry.key).region.area().sqrt())
+    .map(entry => entry.key)
+}
+
+// Two patches of one crayon only meet at necks, unless rounding has closed a gap between them.
+fn Shard.can_join(self, other: Shard, common: Edge) -> Bool {
+  @crayon == other.crayon and (@patch == other.patch or common.length() >= max_neck)
+}
+
+fn Mosaic.union(self, id: Int, neighbor: Int) -> Region {
+  Region.enclosed_by(@shard(id).region.edges + @shard(neighbor).region.edges)
 }
 
 fn Mosaic.join(edit self, id: Int, neighbor: Int) {
+  region = @union(id, neighbor)
   gone = @shards.swap_remove(neighbor) else panic("the neighbor was just found")
-  region = Region.enclosed_by(@shard(id).region.edges + gone.region.edges)
-  @put(id, Shard { crayon: gone.crayon, region })
+  @put(id, Shard { ..gone, region })
 }

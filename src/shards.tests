@@ -2,10 +2,11 @@ import random
 import ./sketch { at, line, rectangle }
 import ./svg_reader
 
+const frame = Rect { left: 0, top: 0, right: 1000, bottom: 1000 }
+
 // A unit of the picture is 100 on the page.
 fn framed(body: Str) -> FramedPicture {
-  svg_reader.read_picture("<svg viewBox='0 0 10 10'>{body}</svg>")
-    .framed(Rect { left: 0, top: 0, right: 1000, bottom: 1000 })
+  svg_reader.read_picture("<svg viewBox='0 0 10 10'>{body}</svg>").framed(frame)
 }
 
 fn describe(shards: [Shard]) -> Text {
@@ -31,13 +32,13 @@ test "a small shard joins its own color, and stays if it has no such neighbor" {
     line(700, 0, 700, 1000),
   ])
   expect describe(shards) == "blue 5, blue 5, red 10, red 30, white 20, white 30"
-  expect describe(join_small(shards, region => region.area() < 150_000.0))
+  expect describe(join_small(shards, frame, region => region.area() < 150_000.0))
     == "blue 10, red 40, white 20, white 30"
 }
 
 test "shards that only share a corner don't join" {
   picture = framed("<rect width='5' height='5'/><rect x='5' y='5' width='5' height='5'/>")
-  expect describe(join_small(patches(picture), _ => true))
+  expect describe(join_small(patches(picture), frame, _ => true))
     == "black 25, black 25, white 25, white 25"
 }
 
@@ -95,6 +96,6 @@ test "cutting never moves any area to another crayon, however thin the pieces" (
     }
   })
 
-  expect describe(join_small(cut(patches(picture), cuts), _ => true))
+  expect describe(join_small(cut(patches(picture), cuts), frame, _ => true))
     == "black 50, red 25, white 25"
 }

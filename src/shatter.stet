@@ -27,13 +27,19 @@ pub fn shatter(
   patches = shards.patches(picture)
   gait = Gait.of(outlines(patches.flat_map(patch => patch.region.edges), picture.frame))
   slabs = shards.cut(patches, faults(picture.frame, usual_area, gait, edit rng))
-  joined = join_small(slabs, usual_area, has_room)
-  join_small(split_large(joined, usual_area, gait, edit rng), usual_area, has_room)
+  joined = join_small(slabs, picture.frame, usual_area, has_room)
+  join_small(split_large(joined, usual_area, gait, edit rng), picture.frame, usual_area, has_room)
 }
 
-fn join_small(pieces: [Shard], usual_area: F64, has_room: fn(Region) -> Bool) -> List<Shard> {
+fn join_small(
+  pieces: [Shard],
+  frame: Rect,
+  usual_area: F64,
+  has_room: fn(Region) -> Bool,
+) -> List<Shard> {
   shards.join_small(
     pieces,
+    frame,
     region => region.area() < min_share * usual_area or not has_room(region),
   )
 }

@@ -4,7 +4,7 @@ import ./crayons { Crayon }
 import ./geometry { Rect, Region, mm }
 import ./labels { Label, digit_height, glyph_width, number_width, space_width }
 import ./legend { Band }
-import ./page { Paper, margin }
+import ./page { Paper, frame_line_width, line_width, margin }
 import ./worksheet { Cell, Worksheet }
 
 pub type Edition = sheet | key
@@ -21,7 +21,7 @@ pub fn draw(worksheet: Worksheet, edition: Edition, seed: Int) -> Text {
     {page_style(worksheet.page.paper, width > height)}
     <rect width="{width}" height="{height}" fill="#fff"/>
     {draw_heading(worksheet, edition, seed)}
-    {shards}<rect x="{frame.left}" y="{frame.top}" width="{frame.width()}" height="{frame.height()}" fill="none" stroke="#000" stroke-width="50"/>
+    {shards}<rect x="{frame.left}" y="{frame.top}" width="{frame.width()}" height="{frame.height()}" fill="none" stroke="#000" stroke-width="{frame_line_width}"/>
     {entries}</svg>
 
     """
@@ -73,7 +73,7 @@ fn draw_cell(cell: Cell, edition: Edition) -> Html {
     (some(label), :key) => draw_answer(label, crayon)
   }
 
-  stroke_width = if edition == :key { 12 } else { 28 }
+  stroke_width = if edition == :key { 12 } else { line_width }
   """
     <g class="shard"><path d="{outline(cell.shard.region)}" fill="{fill}" stroke="#000" stroke-width="{stroke_width}"/>{text}</g>
 

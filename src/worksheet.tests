@@ -1,4 +1,4 @@
-import ./blanks { expect_one_problem_per_shape }
+import ./blanks { blank_between, expect_one_problem_per_shape }
 import ./drawings { Drawing }
 import ./printout { Printout, Wax, expect_solvable, read_printout, sides }
 import ./problems
@@ -67,9 +67,10 @@ fn expect_faithful(drawing: Drawing, request: Request) -> Printout {
   expect_one_problem_per_shape(sheet)
   drawing.expect_shown_by(key)
 
-  // A shard only comes filled if it has no neighbor of its color.
+  // A shard only comes filled if it has no neighbor of its color, but through a closed opening.
   for shard in key.shards.filter(each => each.words.is_empty()) {
-    backward = Set.of(sides(shard.rings).map(((a, b)) => "{b} {a}"))
+    openings = sides(shard.rings).filter(((a, b)) => blank_between(a, b, sheet) > 54.0)
+    backward = Set.of(openings.map(((a, b)) => "{b} {a}"))
     expect not key.shards.any(
       other => other.fill == shard.fill
         and sides(other.rings).any(((a, b)) => backward.has("{a} {b}"))
