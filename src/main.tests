@@ -192,6 +192,17 @@ test "squares that only overlap at a corner each get a problem, or come filled" 
   })
 }
 
+test "stripes with hairline gaps between them make one shard" with scenarios {
+  with_tool(() => {
+    stripes = List.filled_by(12, i => {
+      "<rect x='{(2.09 * F64(i)).to_fixed(2)}' width='2.08' height='100' fill='red'/>"
+    })
+
+    expect summary_of("0 0 100 100", sky + stripes.join(""))
+      == "2 problems, and 0 shards already filled. Crayons: light blue, red.\n"
+  })
+}
+
 test "the list of crayons keeps grays and colors apart" with scenarios {
   with_tool(() => {
     (left, right, crayons) = each(
