@@ -1,6 +1,6 @@
 import ./blanks { blank_between, expect_one_problem_per_shape }
 import ./drawings { Drawing }
-import ./printout { Printout, Wax, expect_solvable, read_printout, sides }
+import ./printout { Printout, Spot, Wax, expect_solvable, read_printout, sides }
 import ./problems
 import ./svg_reader
 import ./svg_writer
@@ -200,4 +200,71 @@ test "no sample has an empty shape, or a filled shard in place of one" (sample: 
 test "the sheets that were reported have no empty shape" {
   (sample, seed) = each((Sample.cat, 82), (Sample.fish, 1), (Sample.rocket, 11))
   expect_no_empty_shape(sample, seed)
+}
+
+// Squares or triangles that fill a view whose unit is a hundredth of a millimeter on the page.
+// Their corners may be moved about, so that their sides slant.
+fn random_tiles(edit rng: random.Rng) -> List<List<Spot>> {
+  count = rng.between(2, 6)
+  (side, sway) = (19_190.0 / F64(count), if rng.chance(0.5) { 0.0 } else { 0.3 })
+  corners = List.filled_by((count + 1) * (count + 1), i => {
+    [x, y] = [i % (count + 1), i / (count + 1)].map(step => {
+      side * (F64(step) + if 0 < step < count { sway * (rng.float() - 0.5) } else { 0.0 })
+    }) else panic("there are two")
+
+    (x, y)
+  })
+
+  var tiles = List<List<Spot>>()
+  for i in 0..count * count {
+    first = i + i / count
+    (a, b) = (corners[first], corners[first + 1])
+    (c, d) = (corners[first + count + 2], corners[first + count + 1])
+    if rng.chance(0.5) { tiles.push([a, b, c, d]) } else { tiles.extend([[a, b, c], [a, c, d]]) }
+  }
+
+  tiles
+}
+
+// Pulls each corner in by under a twentieth of a millimeter, so that gaps are under a tenth.
+fn shrunk(tile: [Spot], edit rng: random.Rng) -> List<Spot> {
+  size = F64(tile.size)
+  middle = (tile.sum(spot => spot.0) / size, tile.sum(spot => spot.1) / size)
+  tile.map(((x, y)) => {
+    (dx, dy) = (middle.0 - x, middle.1 - y)
+    part = [0.0, 4.9, 4.9 * rng.float()][rng.below(3)] / (dx * dx + dy * dy).sqrt()
+    (x + part * dx, y + part * dy)
+  })
+}
+
+fn crayons_and_fills(figures: [drawings.Figure], request: Request) -> List<(Text, Bool)> {
+  drawing = Drawing { corner: (0.0, 0.0), size: (19_190.0, 19_190.0), figures: copy figures }
+  made = make(svg_reader.read_picture(drawing.svg()), request)
+  made.cells.map(cell => ("{cell.shard.crayon.name}", cell.label is none)).sorted()
+}
+
+test "gaps under a tenth of a millimeter never keep tiles apart, or make a shard" (seed: Int) {
+  set_time_limit(120s)
+  var rng = random.new(seed)
+  ground = [Wax.white, :blue, :green][rng.below(3)]
+  var tight = if ground == :white {
+    List<drawings.Figure>()
+  } else {
+    [square(0.0, 19_190.0, ground)]
+  }
+
+  var loose = copy tight
+  for tile in random_tiles(edit rng) {
+    wax = [Wax.red, :red, :blue][rng.below(3)]
+
+    // Where a tile is left out, the gaps lead into a wide patch of their color.
+    if rng.chance(0.2) { continue }
+    tight.push(drawings.polygon(tile, wax, false))
+    loose.push(drawings.polygon(shrunk(tile, edit rng), wax, false))
+  }
+
+  request = Request { choices: Choices(problems.parse_kinds("add")), seed }
+  uncut = Request { ..request, shard_count: 1 }
+  expect crayons_and_fills(loose, uncut) == crayons_and_fills(tight, uncut)
+  expect not crayons_and_fills(loose, request).any(((_, is_filled)) => is_filled)
 }
