@@ -16,6 +16,7 @@
 13. A color whose crayon the class has keeps that crayon.
 14. Missing crayons never turn a picture into a sheet of one color.
 15. Every shape that a child can see and color has exactly one problem, or comes filled. That's each closed shape that could hold a 2 mm square, with the lines as printed. An opening with under half a millimeter of blank paper is closed.
+16. A gap too thin to see never gives the subject away. One under a tenth of a millimeter wide on the page doesn't keep shapes of one crayon apart, and isn't a shard of its own.
 
 ## Other rules
 - The legend's ranges run from the lowest answer to the highest with no gaps. Each crayon has one range. A crayon that has more shards tends to get more answers, and one that's only in filled shards isn't listed.
@@ -40,6 +41,6 @@
 - Only `<g>` may hold shapes, and an element with `systemLanguage` or `requiredExtensions` is refused.
 - An entity that only names a namespace is allowed.
 - A transform on `<svg>` itself is refused, unless it changes nothing.
-- A patch of color under about a tenth of a millimeter wide may get a neighbor's crayon.
+- A line that's as thin as such a gap gets a neighbor's crayon too. So may one of up to about 0.17 mm, and a hole under about 0.3 mm wide where gaps meet.
 - The page turns sideways if that makes the picture larger.
 - The sheet's legend shows each crayon in color, and names it for a photocopy. The key shows each shard's answer in place of its problem.

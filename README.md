@@ -65,7 +65,7 @@ A gray's stand-in is always black, gray or white, so a pale gray may be left whi
 If stand-ins would leave the sheet all one crayon, where it would have shown two or more, no sheet is made. White and filled shards count. The exit code is 1, and the message names the missing crayons that the sheet would have shown.
 
 ## Pictures
-A picture is an SVG file with a `viewBox`, like those in pictures/. It may have `polygon`, `polyline`, `rect`, `circle`, `ellipse`, and `path` with straight lines, in groups and with transforms. Each needs a plain `fill`, which becomes one of 21 crayons, and so does a plain `background` in the style of `<svg>`. Strokes and their markers are ignored. Curves, text, gradients, filters, blending, masks, style sheets and XML entities are refused. So is a shape that's moved or sized by CSS, as with `transform-origin` or a `transform` in its `style`. Large, angular shapes on a colored background hide best. A detail narrower than about a centimeter comes already filled. Where the printed lines leave an opening with under half a millimeter of blank paper, the shapes on each side of it get their own problems, or come filled.
+A picture is an SVG file with a `viewBox`, like those in pictures/. It may have `polygon`, `polyline`, `rect`, `circle`, `ellipse`, and `path` with straight lines, in groups and with transforms. Each needs a plain `fill`, which becomes one of 21 crayons, and so does a plain `background` in the style of `<svg>`. Strokes and their markers are ignored. Curves, text, gradients, filters, blending, masks, style sheets and XML entities are refused. So is a shape that's moved or sized by CSS, as with `transform-origin` or a `transform` in its `style`. Large, angular shapes on a colored background hide best. A detail narrower than about a centimeter comes already filled. Where the printed lines leave an opening with under half a millimeter of blank paper, the shapes on each side of it get their own problems, or come filled. A gap or a line under a tenth of a millimeter wide on the page is left out, so pixel art with rounded numbers counts as solid.
 
 Six rare features are beyond the program's limits, and are misread with no message:
 - a default from `<!ATTLIST>`
@@ -103,7 +103,7 @@ The program checks these as it runs. If one failed, it would stop with exit code
 - All over a shard, its crayon is that of the picture's topmost shape, or white where there's no shape. The picture here already has its stand-ins, and is cropped and fitted to the page. Points within half a millimeter, across and down, of any shape's edge aren't checked, even if the edge is covered. So nor is a detail under a millimeter wide.
 - No shard has a crayon that the class lacks, and so nor does the legend. This check alone stops with exit code 1, since it's how a strong color with no stand-in is found.
 - The shards leave no gap in the picture's frame, and each one's outline is closed.
-- A filled shard shares no edge of a millimeter or more with a shard of its color. That the shorter ones only cross closed openings is only tested. But a gap that's too thin to see can keep two shards apart, so a large subject that's drawn as many small shapes may come filled.
+- A filled shard shares no edge of a millimeter or more with a shard of its color. That the shorter ones only cross closed openings is only tested.
 - With one kind and one table, a sheet that has at least as many problems as there are allowed facts has every one of them.
 - The legend's ranges have no gaps or overlaps, none is empty, and no crayon has two.
 
@@ -111,6 +111,7 @@ The program checks these as it runs. If one failed, it would stop with exit code
 Tests read the printed SVG back with their own geometry and arithmetic, and work the sheet as a child would. They do that for generated drawings too, with polygons, paths, rectangles and ellipses, every crayon, kind of problem and paper, both fill rules, and views from tall to wide. Those and other tests cover:
 - that a sheet is made at all, and passes the checks above
 - that each closed shape that could hold a 2 mm square has one problem or comes filled, with the lines as printed, and that only the fish's eye comes filled in the samples
+- that a gap under a tenth of a millimeter keeps no shapes apart and is no shard, and that rounded pixel art of 120 × 120 squares takes under ten seconds
 - that a command that fails saves nothing, or says that the sheet was saved
 - that shapes, their fills and options are read correctly, and that the shapes are fitted to the page
 - that the counts of problems and answers are exact, and that choices are refused just when they should be, for having no problem or too few answers

@@ -177,6 +177,7 @@ pub fn winding(edges: [Edge], point: Point) -> Int {
 }
 
 pub fn Region.area(self) -> F64 { area(@edges) }
+pub fn Region.perimeter(self) -> F64 { @edges.sum(edge => edge.length()) }
 pub fn Region.has(self, point: Point) -> Bool { winding(@edges, point) != 0 }
 
 // Returns the stretches where some evenly spaced rows run through the region, leaving out those too

@@ -1,6 +1,7 @@
 // Shards, which are regions of one color, and how the small ones join their neighbors.
 import ./crayons { Crayon }
 import ./geometry { Edge, Point, Rect, Region, mm }
+import ./hairlines
 import ./necks
 import ./outlines
 import ./picture { FramedPicture }
@@ -12,16 +13,48 @@ const hair = mm / 20
 // The line across a neck is shorter than this, even beside the frame and after rounding.
 const max_neck = F64(mm)
 
+// Rounding can pinch a crumb off a sharp tip. It's too small to see, so any crayon will do for it.
+const max_crumb_outline = 0.4 * F64(mm)
+
+// A region with fewer edges is quick to search, whatever its shape.
+const min_mesh_edges = 100
+
+// One pass removes gaps. Where hairlines lie side by side, each pass leaves under half of them.
+const max_passes = 12
+
 // `patch` numbers the closed shape of the uncut picture that the shard is part of.
 pub data Shard { crayon: Crayon, region: Region, patch: Int = 0 }
 
 // Returns the picture's patches of one crayon, which fill its frame. Each would print as one closed
 // shape.
 pub fn patches(picture: FramedPicture) -> List<Shard> {
-  colored = planar.regions(picture.lines())
-    .map(region => Shard { crayon: crayon_of(region, picture), region })
-  found = severed(merged(colored), picture.frame)
+  found = severed(without_hairlines(merged(colored(picture))), picture.frame)
   List.filled_by(found.size, patch => Shard { ..found[patch], patch })
+}
+
+// Returns the regions between the shapes' edges. A mesh of gaps is cut up first, since it would
+// take minutes to search as a whole.
+fn colored(picture: FramedPicture) -> List<Shard> {
+  var regions = planar.regions(picture.lines())
+  cuts = regions.filter(region => region.edges.size >= min_mesh_edges).flat_map(hairlines.cuts)
+  if not cuts.is_empty() {
+    regions = planar.cut(regions, cuts).map(piece => piece.region)
+  }
+
+  regions.map(region => Shard { crayon: crayon_of(region, picture), region })
+}
+
+fn without_hairlines(take start: List<Shard>) -> List<Shard> {
+  var found = start
+  for _ in 0..max_passes {
+    pieces = cut(found, found.flat_map(shard => hairlines.cuts(shard.region)))
+    crayons = hairlines.absorbed(pieces)
+    if crayons == pieces.map(piece => piece.crayon) { break }
+
+    found = merged(List.filled_by(pieces.size, i => Shard { ..pieces[i], crayon: crayons[i] }))
+  }
+
+  found
 }
 
 // Joins all the neighbors that have the same crayon.
@@ -123,13 +156,22 @@ fn Mosaic.shard(self, id: Int) -> read Shard {
   @shards.get(id) else panic("an edge's owner hasn't been joined to another shard")
 }
 
-// The best come first. A long common border and a small neighbor keep shards compact and alike in
-// size. A shard that's already been joined to another has no neighbors.
+// The best come first. A shard that's already been joined to another has no neighbors.
 fn Mosaic.neighbors(self, id: Int) -> List<Int> {
   shard = @shards.get(id) else return []
+  alike = @beside(shard, (other, edge) => shard.can_join(other, edge))
+  if alike.is_empty() and shard.region.perimeter() < max_crumb_outline {
+    return @beside(shard, (_, _) => true)
+  }
+
+  alike
+}
+
+// Prefers a long common border and a small neighbor, which keep shards compact and alike in size.
+fn Mosaic.beside(self, shard: Shard, counts: fn(Shard, Edge) -> Bool) -> List<Int> {
   var shared = Map<Int, F64>()
   for edge in shard.region.edges {
-    if @owners.get(edge.reversed()) is some(other) and shard.can_join(@shard(other), edge) {
+    if @owners.get(edge.reversed()) is some(other) and counts(@shard(other), edge) {
       shared.get_or_insert(other, 0.0) += edge.length()
     }
   }

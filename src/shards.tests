@@ -99,3 +99,10 @@ test "cutting never moves any area to another crayon, however thin the pieces" (
   expect describe(join_small(cut(patches(picture), cuts), frame, _ => true))
     == "black 50, red 25, white 25"
 }
+
+test "a crumb with no neighbor of its color joins another" {
+  crumb = Region { edges: geometry.ring_through([at(500, 500), at(501, 500), at(500, 501)]) }
+  around = Region { edges: rectangle(0, 0, 1000, 1000) + crumb.edges.map(edge => edge.reversed()) }
+  pieces = [Shard { crayon: :red, region: crumb }, Shard { crayon: :blue, region: around }]
+  expect describe(join_small(pieces, frame, _ => true)) == "blue 100"
+}

@@ -268,3 +268,51 @@ test "gaps under a tenth of a millimeter never keep tiles apart, or make a shard
   expect crayons_and_fills(loose, uncut) == crayons_and_fills(tight, uncut)
   expect not crayons_and_fills(loose, request).any(((_, is_filled)) => is_filled)
 }
+
+test "no speck is left where six slanted gaps meet" {
+  tiles = List.filled_by(6, i => {
+    // Each triangle is moved out by just under a tenth of a millimeter, which is then each gap.
+    corners = [(0.0, 0.0), (6000.0, -30.0), (6000.0, 30.0)].map(((radius, degrees)) => {
+      (middle, angle) =
+        ((60.0 * F64(i) + 15.0).to_radians(), (60.0 * F64(i) + 15.0 + degrees).to_radians())
+      (
+        9595.0 + 9.9 * middle.cos() + radius * angle.cos(),
+        9595.0 + 9.9 * middle.sin() + radius * angle.sin(),
+      )
+    })
+
+    drawings.polygon(corners, :red, false)
+  })
+
+  request = Request { choices: Choices(problems.parse_kinds("add")), shard_count: 1 }
+  expect crayons_and_fills(tiles, request) == [("red", false), ("white", false)]
+}
+
+test "stripes that are hairlines themselves still show, across thinner gaps" {
+  stripes = List.filled_by(300, i => {
+    (left, right) = (5000.0 + 10.0 * F64(i), 5008.0 + 10.0 * F64(i))
+    drawings.polygon(
+      [(left, 5000.0), (right, 5000.0), (right, 9000.0), (left, 9000.0)],
+      :red,
+      false,
+    )
+  })
+
+  request = Request { choices: Choices(problems.parse_kinds("add")), shard_count: 1 }
+  expect crayons_and_fills(stripes, request) == [("red", false), ("white", false)]
+}
+
+test "the thin end of a widening gap keeps nothing apart, and a line of 0.2 mm still does" {
+  (top, bottom, red_count) = each((5000.0, 5040.0, 1), (5020.0, 5020.0, 2))
+  halves = [
+    drawings.polygon([(0.0, 0.0), (5000.0, 0.0), (5000.0, 19_190.0), (0.0, 19_190.0)], :red, false),
+    drawings.polygon(
+      [(top, 0.0), (19_190.0, 0.0), (19_190.0, 19_190.0), (bottom, 19_190.0)],
+      :red,
+      false,
+    ),
+  ]
+
+  request = Request { choices: Choices(problems.parse_kinds("add")), shard_count: 1 }
+  expect crayons_and_fills(halves, request).count(((name, _)) => name == "red") == red_count
+}
