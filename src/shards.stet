@@ -129,9 +129,7 @@ pub fn join_small(shards: [Shard], frame: Rect, is_too_small: fn(Region) -> Bool
       region = mosaic.shard(id).region
       if not is_too_small(region) and not necks.is_pinched(region, frame, :exact) { break }
 
-      open = mosaic.neighbors(id)
-        .first_where(other => not necks.is_pinched(mosaic.union(id, other), frame, :cautious))
-      mosaic.join(id, open else best)
+      mosaic.join(id, mosaic.open_neighbor(id, frame) else best)
     }
   }
 
@@ -186,12 +184,26 @@ fn Shard.can_join(self, other: Shard, common: Edge) -> Bool {
   @crayon == other.crayon and (@patch == other.patch or common.length() >= max_neck)
 }
 
-fn Mosaic.union(self, id: Int, neighbor: Int) -> Region {
-  Region.enclosed_by(@shard(id).region.edges + @shard(neighbor).region.edges)
+// Returns the best neighbor that the shard can join without a neck. Failing that, it's one whose
+// neck a third shard would open, as when two shards share the mouth of a pocket.
+fn Mosaic.open_neighbor(self, id: Int, frame: Rect) -> Int? {
+  near = @neighbors(id)
+  near.first_where(other => @is_open([id, other], frame)) else near.first_where(other => {
+    thirds = [id, other].flat_map(each => @neighbors(each))
+    thirds.any(third => third != id and third != other and @is_open([id, other, third], frame))
+  })
+}
+
+fn Mosaic.is_open(self, ids: [Int], frame: Rect) -> Bool {
+  not necks.is_pinched(@union(ids), frame, :cautious)
+}
+
+fn Mosaic.union(self, ids: [Int]) -> Region {
+  Region.enclosed_by(ids.flat_map(id => @shard(id).region.edges))
 }
 
 fn Mosaic.join(edit self, id: Int, neighbor: Int) {
-  region = @union(id, neighbor)
+  region = @union([id, neighbor])
   gone = @shards.swap_remove(neighbor) else panic("the neighbor was just found")
   @put(id, Shard { ..gone, region })
 }

@@ -106,3 +106,17 @@ test "a crumb with no neighbor of its color joins another" {
   pieces = [Shard { crayon: :red, region: crumb }, Shard { crayon: :blue, region: around }]
   expect describe(join_small(pieces, frame, _ => true)) == "blue 100"
 }
+
+test "a pocket whose mouth two shards share joins them, and not the one behind a neck" {
+  page = Rect { left: -9000, top: -9000, right: 9000, bottom: 9000 }
+  pocket =
+    geometry.ring_through([at(0, 0), at(400, 0), at(400, 75), at(400, 150), at(0, 150), at(0, 75)])
+  upper = geometry.ring_through([at(-900, -900), at(0, -900), at(0, 0), at(0, 75), at(-900, 75)])
+  lower = geometry.ring_through([at(-900, 75), at(0, 75), at(0, 150), at(0, 970), at(-900, 970)])
+  behind =
+    geometry.ring_through([at(400, 0), at(400, -500), at(900, -500), at(900, 75), at(400, 75)])
+  pieces =
+    [pocket, upper, lower, behind].map(edges => Shard { crayon: :red, region: Region { edges } })
+  expect describe(join_small(pieces, page, region => region.area() < 100_000.0))
+    == "red 174.3, red 28.75"
+}
