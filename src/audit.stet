@@ -9,8 +9,8 @@ import ./shards { Shard }
 // Colors aren't compared this close to a shape's edge.
 const leeway = mm / 2
 
-// Each of the cutting's rounds can move an outline by half a unit, and all of them by less than
-// this.
+// A cut can move an outline by half a unit, but few cuts move the same part of it, so it stays
+// within this.
 const drift = mm / 5
 
 // The picture is checked in tiles up to this size, each against just the shapes and shards near it.
