@@ -41,6 +41,6 @@
 - Only `<g>` may hold shapes, and an element with `systemLanguage` or `requiredExtensions` is refused.
 - An entity that only names a namespace is allowed.
 - A transform on `<svg>` itself is refused, unless it changes nothing.
-- A line that's as thin as such a gap gets a neighbor's crayon too. So may one of up to about 0.17 mm, and a hole under about 0.3 mm wide where gaps meet.
+- A line that's as thin as such a gap gets a neighbor's crayon too. So may one of up to about 0.17 mm, and a hole under about 0.3 mm wide where three or more gaps meet.
 - The page turns sideways if that makes the picture larger.
 - The sheet's legend shows each crayon in color, and names it for a photocopy. The key shows each shard's answer in place of its problem.

@@ -47,14 +47,15 @@ pub fn absorbed(pieces: [Shard]) -> List<Crayon> {
   crayons.map(crayon => crayon else panic("each hairline has had its turn"))
 }
 
-// Where gaps meet, they leave a hole that's wider than any of them. Unlike a speck, it's been cut
-// from something.
+// Where three or more gaps meet, they leave a hole that's wider than any of them. It's been cut
+// from each, and they still have its crayon.
 fn is_junction(piece: Shard, pieces: [Shard], beyond: Map<Edge, Int>) -> Bool {
-  piece.region.perimeter() < max_junction_outline
-    and piece.region.edges.any(
-      edge => beyond.get(edge) is some(other) and pieces[other].crayon == piece.crayon
-    )
-    and not holds_square(piece.region, max_junction_reach)
+  if piece.region.perimeter() >= max_junction_outline { return false }
+
+  gaps = piece.region.edges
+    .filter_map(edge => beyond.get(edge))
+    .filter(other => pieces[other].crayon == piece.crayon)
+  Set.of(gaps).size >= 3 and not holds_square(piece.region, max_junction_reach)
 }
 
 // The piece keeps its crayon unless the voters line over a third of its outline.

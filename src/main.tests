@@ -669,6 +669,10 @@ test "the tip of a white hairline stays white among stand-ins" with scenarios {
   expect_stand_ins_at_random(1_245_321)
 }
 
+test "a small white patch with a thin tip isn't taken for a junction of gaps" with scenarios {
+  expect_stand_ins_at_random(-813)
+}
+
 test "the help shows how to leave out crayons" with scenarios {
   with_tool(() => {
     expect run_command("--help").stdout.contains(`--without "peach,dark green"`)
