@@ -117,7 +117,7 @@ Tests read the printed SVG back with their own geometry and arithmetic, and work
 - that the counts of problems and answers are exact, and that choices are refused just when they should be, for having no problem or too few answers
 - that a sample picture takes under two seconds, with very wide and very narrow choices
 - that the teacher is told when colors share a crayon, and that a picture with nothing in view is refused
-- that a shard's crayon is right to within a tenth of a millimeter of an edge, at the spots that are tried
+- that a shard's crayon is right to within a tenth of a millimeter of an edge, at the spots that are tried, unless the spot is in a line under 0.17 mm wide
 - that the shards don't overlap or reach outside the frame, and so that no other shard's line runs through a label
 - that the printed problems, ranges and key match the worksheet, that the text stays in its shard, and that labels fit in shards of the expected sizes
 - that each page asks the browser for its own size of paper

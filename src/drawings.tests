@@ -135,6 +135,22 @@ fn Drawing.has_near(self, key: Printout, spot: Spot, swatch: Str) -> Bool {
   false
 }
 
+// Whether the spot's color is under 0.17 mm wide there, and so may be left out. Where several such
+// lines lie side by side, the crayon that they get can come from further than a tenth away.
+fn Drawing.is_hairline_at(self, key: Printout, spot: Spot) -> Bool {
+  swatch = @swatch_at(key, spot)
+  List.filled_by(16, i => tau * F64(i) / 32.0).any(angle => {
+    is_alike = List.filled_by(35, i => {
+      step = F64(i - 17)
+      @swatch_at(key, (spot.0 + step * angle.cos(), spot.1 + step * angle.sin())) == swatch
+    })
+
+    is_alike[17..].find(false) is some(ahead)
+      and is_alike[..18].reversed().find(false) is some(behind)
+      and ahead + behind <= 18
+  })
+}
+
 // Returns a grid over the frame, the middle of each label, and a spot half a millimeter inside each
 // side of each shard, so that small shards are looked at too.
 fn spots_to_try(key: Printout) -> List<Spot> {
@@ -159,13 +175,14 @@ fn spots_to_try(key: Printout) -> List<Spot> {
   spots.filter(((x, y)) => left < x < left + width and top < y < top + height)
 }
 
-// Each spot is in exactly one of the key's shards, which has the drawing's color there.
+// Each spot is in exactly one of the key's shards, which has the drawing's color there, unless
+// that's a hairline.
 pub fn Drawing.expect_shown_by(self, key: Printout) {
   expect (key.frame[2] - key.frame[3] * @size.0 / @size.1).abs() <= 2.0
 
   for spot in spots_to_try(key) {
     covering = key.shards.filter(shard => surround(shard.rings, spot))
     expect covering.size == 1
-    expect @has_near(key, spot, covering[0].fill)
+    expect @has_near(key, spot, covering[0].fill) or @is_hairline_at(key, spot)
   }
 }

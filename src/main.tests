@@ -673,6 +673,10 @@ test "a small white patch with a thin tip isn't taken for a junction of gaps" wi
   expect_stand_ins_at_random(-813)
 }
 
+test "two hairlines side by side may both take a neighbor's crayon" with scenarios {
+  expect_stand_ins_at_random(20_001)
+}
+
 test "the help shows how to leave out crayons" with scenarios {
   with_tool(() => {
     expect run_command("--help").stdout.contains(`--without "peach,dark green"`)
