@@ -3,9 +3,10 @@
 import ./crayons { Crayon }
 import ./geometry { Edge, Region, mm }
 import ./narrows
-import ./outlines { Reach }
+import ./outlines { holds_square }
 import ./planar
 import ./shards { Shard }
+import ./votes { Votes }
 
 const max_width = mm / 10
 
@@ -60,15 +61,6 @@ fn is_junction(piece: Shard, pieces: [Shard], beyond: Map<Edge, Int>) -> Bool {
 
 // The piece keeps its crayon unless the voters line over a third of its outline.
 fn elected(piece: Shard, voter_beyond: fn(Edge) -> Crayon?) -> Crayon {
-  var votes = Map<Crayon, F64>()
-  for edge in piece.region.edges {
-    if voter_beyond(edge) is some(crayon) { votes.get_or_insert(crayon, 0.0) += edge.length() }
-  }
-
-  if votes.values().sum() <= piece.region.perimeter() / 3.0 { return piece.crayon }
-  votes.entry_list().max_by(entry => entry.value)?.key else panic("there are votes")
-}
-
-fn holds_square(region: Region, reach: Reach) -> Bool {
-  outlines.find_place(region, [], reach, reach) is not none
+  votes = Votes.among(piece.region.edges, voter_beyond)
+  if votes.total_length() > piece.region.perimeter() / 3.0 { votes.winner() } else { piece.crayon }
 }

@@ -1,7 +1,7 @@
 // Necks, where the printed lines shut one part of a region off from another.
 import ./geometry { Edge, Point, Rect, Region }
 import ./narrows
-import ./outlines { Reach }
+import ./outlines { Reach, holds_square }
 import ./page { frame_line_width, line_width }
 import ./planar { Piece }
 
@@ -17,7 +17,7 @@ pub table Gauge | opening: Int | reach: Reach {
 pub fn is_pinched(region: Region, frame: Rect, gauge: Gauge) -> Bool {
   bars = closed_openings(region, frame, gauge)
   not bars.is_empty()
-    and planar.cut([region], bars).count(piece => is_lobe(piece.region, gauge)) > 1
+    and planar.cut([region], bars).count(piece => holds_square(piece.region, gauge.reach)) > 1
 }
 
 // Cuts the regions at their necks, so that each piece prints as one closed shape.
@@ -48,10 +48,6 @@ fn ink_at(point: Point, frame: Rect) -> Int {
   max(line_width / 2, frame_line_width / 2 - min(across, down))
 }
 
-fn is_lobe(region: Region, gauge: Gauge) -> Bool {
-  outlines.find_place(region, [], gauge.reach, gauge.reach) is not none
-}
-
 // Gives the scraps between lobes, and at their ends, to the largest lobe that they lead to.
 fn gathered(pieces: [Region]) -> List<Region> {
   if pieces.size == 1 { return copy pieces }
@@ -59,7 +55,7 @@ fn gathered(pieces: [Region]) -> List<Region> {
   sorted = pieces.sorted_by(piece => piece.area())
   var lobes = Map<Int, Int>()
   for index, piece in sorted {
-    if is_lobe(piece, :cautious) { lobes[index] = index }
+    if holds_square(piece, Gauge.cautious.reach) { lobes[index] = index }
   }
 
   if lobes.is_empty() { lobes[0] = 0 }

@@ -121,6 +121,11 @@ pub spec fn is_free(rect: Rect, region: Region, obstacles: [Edge]) -> Bool {
   is_inside(rect, region) and is_clear(rect, obstacles)
 }
 
+// Whether an upright square that reaches this far from its center fits somewhere in the region.
+pub fn holds_square(region: Region, reach: Reach) -> Bool {
+  find_place(region, [], reach, reach) is not none
+}
+
 // Returns a center at which the box is free. It looks everywhere, and takes the first.
 pub fn find_place(region: Region, obstacles: [Edge], across: Reach, down: Reach) -> Point? {
   claim match result {

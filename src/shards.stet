@@ -6,6 +6,7 @@ import ./necks
 import ./outlines
 import ./picture { FramedPicture }
 import ./planar
+import ./votes { Votes }
 
 // Rounding seldom moves an edge this far.
 const hair = mm / 20
@@ -105,18 +106,8 @@ fn crayon_of(region: Region, picture: FramedPicture) -> Crayon {
   // The region, or each patch of color in it, is thinner than the line around it. So a color along
   // it will do.
   stretches = region.stretches()
-  vote(if stretches.is_empty() { region.edges[..] } else { stretches[..] }, picture)
-}
-
-// The middle of each line votes, and a longer line counts for more.
-fn vote(lines: [Edge], picture: FramedPicture) -> Crayon {
-  var votes = Map<Crayon, F64>()
-  for line in lines {
-    middle = picture.within(line.point_at(1, 2))
-    votes.get_or_insert(picture.crayon_at(middle), 0.0) += line.length()
-  }
-
-  votes.entry_list().max_by(entry => entry.value)?.key else panic("a region has edges")
+  voters = if stretches.is_empty() { region.edges[..] } else { stretches[..] }
+  Votes.among(voters, line => picture.crayon_at(picture.within(line.point_at(1, 2)))).winner()
 }
 
 // Joins each shard that's too small to its neighbors, until it's large enough or has none left. A
