@@ -1,4 +1,8 @@
 import random
+import ./coloring { crayon_of }
+import ./joining { join_small }
+import ./patches
+import ./picture { FramedPicture }
 import ./sketch { at, line, rectangle }
 import ./svg_reader
 
@@ -19,14 +23,14 @@ test "covered edges, and edges within one color, leave no border" {
     <rect width='4' height='10' fill='red'/><rect x='3' width='2' height='10' fill='#f00'/>
     <rect x='7' y='7' width='1' height='2' fill='green'/>
     """)
-  expect describe(patches(picture)) == "green 2, red 50, white 48"
+  expect describe(patches.find(picture)) == "green 2, red 50, white 48"
 }
 
 test "a small shard joins its own color, and stays if it has no such neighbor" {
   picture = framed(
     "<rect width='4' height='10' fill='red'/><rect x='4' width='1' height='10' fill='blue'/>"
   )
-  shards = cut(patches(picture), [
+  shards = cut(patches.find(picture), [
     line(300, 0, 300, 1000),
     line(400, 500, 500, 500),
     line(700, 0, 700, 1000),
@@ -38,13 +42,13 @@ test "a small shard joins its own color, and stays if it has no such neighbor" {
 
 test "shards that only share a corner don't join" {
   picture = framed("<rect width='5' height='5'/><rect x='5' y='5' width='5' height='5'/>")
-  expect describe(join_small(patches(picture), frame, _ => true))
+  expect describe(join_small(patches.find(picture), frame, _ => true))
     == "black 25, black 25, white 25, white 25"
 }
 
 test "a hairline through the middle of a shard doesn't decide its color" {
   picture = framed("<polygon points='5,1 5,5 5.01,9' fill='red'/>")
-  expect patches(picture).max_by(shard => shard.region.area())?.crayon == :white
+  expect patches.find(picture).max_by(shard => shard.region.area())?.crayon == :white
 }
 
 type Spacing = Int where 20 <= it <= 500
@@ -96,7 +100,7 @@ test "cutting never moves any area to another crayon, however thin the pieces" (
     }
   })
 
-  expect describe(join_small(cut(patches(picture), cuts), frame, _ => true))
+  expect describe(join_small(cut(patches.find(picture), cuts), frame, _ => true))
     == "black 50, red 25, white 25"
 }
 

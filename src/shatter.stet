@@ -3,6 +3,8 @@ import math { pi }
 import random
 import ./cracks { Gait, Start, heading_of, turn_between }
 import ./geometry { Edge, Rect, Region }
+import ./joining
+import ./patches
 import ./picture { FramedPicture }
 import ./shards { Shard }
 import ./splitting { Splitter }
@@ -24,9 +26,9 @@ pub fn shatter(
   has_room: fn(Region) -> Bool,
   edit rng: random.Rng,
 ) -> List<Shard> {
-  patches = shards.patches(picture)
-  gait = Gait.of(outlines(patches.flat_map(patch => patch.region.edges), picture.frame))
-  slabs = shards.cut(patches, faults(picture.frame, usual_area, gait, edit rng))
+  uncut = patches.find(picture)
+  gait = Gait.of(outlines(uncut.flat_map(patch => patch.region.edges), picture.frame))
+  slabs = shards.cut(uncut, faults(picture.frame, usual_area, gait, edit rng))
   joined = join_small(slabs, picture.frame, usual_area, has_room)
   join_small(split_large(joined, usual_area, gait, edit rng), picture.frame, usual_area, has_room)
 }
@@ -37,7 +39,7 @@ fn join_small(
   usual_area: F64,
   has_room: fn(Region) -> Bool,
 ) -> List<Shard> {
-  shards.join_small(
+  joining.join_small(
     pieces,
     frame,
     region => region.area() < min_share * usual_area or not has_room(region),

@@ -7,6 +7,7 @@ import ./labels { Label }
 import ./legend { Legend }
 import ./outlines
 import ./page { Page, Paper }
+import ./patches
 import ./picture { Picture }
 import ./shards { Shard }
 import ./shatter
@@ -121,7 +122,7 @@ fn page_for(picture: Picture, paper: Paper) -> Page {
 // Returns the crayons that the picture's sheet would show, including white and those that come
 // filled.
 pub fn crayons_shown(picture: Picture, paper: Paper) -> Set<Crayon> {
-  Set.of(shards.patches(picture.framed(page_for(picture, paper).frame)).map(shard => shard.crayon))
+  Set.of(patches.find(picture.framed(page_for(picture, paper).frame)).map(shard => shard.crayon))
 }
 
 fn label_shards(
