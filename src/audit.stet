@@ -62,33 +62,33 @@ fn colors_match_in_tile(tile: Rect, pieces: [Shard], picture: FramedPicture) -> 
   }
 
   rects = outlines.clearings(tile, picture.shape_edges(), drift, leeway)
-  patches = rects.map(rect => Patch { rect, crayon: picture.crayon_over(rect) })
-  pieces.all(shard => agrees(shard, patches))
+  clearings = rects.map(rect => Clearing { rect, crayon: picture.crayon_over(rect) })
+  pieces.all(shard => agrees(shard, clearings))
 }
 
-// A part of the picture that's all one color.
-type Patch { rect: Rect, crayon: Crayon }
+// A rectangle that no shape's edge comes near, so the picture is all one color there.
+type Clearing { rect: Rect, crayon: Crayon }
 
-fn agrees(shard: Shard, patches: [Patch]) -> Bool {
-  proved require every patch in patches {
-    patch.rect.left <= patch.rect.right and patch.rect.top <= patch.rect.bottom
+fn agrees(shard: Shard, clearings: [Clearing]) -> Bool {
+  proved require every clearing in clearings {
+    clearing.rect.left <= clearing.rect.right and clearing.rect.top <= clearing.rect.bottom
   }
 
   claim if result {
-    every patch in patches {
+    every clearing in clearings {
       every point: Point {
-        if outlines.is_in(point, patch.rect) and outlines.encloses(shard.region, point) {
-          patch.crayon == shard.crayon
+        if outlines.is_in(point, clearing.rect) and outlines.encloses(shard.region, point) {
+          clearing.crayon == shard.crayon
         }
       }
     }
   }
 
   bounds = outlines.bounds_of(shard.region)
-  patches.all(
-    patch => not patch.rect.overlaps(bounds)
-      or patch.crayon == shard.crayon
-      or outlines.is_outside(patch.rect, shard.region)
+  clearings.all(
+    clearing => not clearing.rect.overlaps(bounds)
+      or clearing.crayon == shard.crayon
+      or outlines.is_outside(clearing.rect, shard.region)
   )
 }
 

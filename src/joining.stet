@@ -71,7 +71,7 @@ fn Mosaic.beside(self, shard: Shard, counts: fn(Shard, Edge) -> Bool) -> List<In
 
 // Two patches of one crayon only meet at necks, unless rounding has closed a gap between them.
 fn can_join(shard: Shard, other: Shard, common: Edge) -> Bool {
-  shard.crayon == other.crayon and (shard.patch == other.patch or common.length() >= max_neck)
+  shard.crayon == other.crayon and (shard.shares_patch(other) or common.length() >= max_neck)
 }
 
 // Returns the best neighbor that the shard can join without a neck. Failing that, it's one whose

@@ -8,6 +8,10 @@ const max_points = 16
 // The tip of an ordinary corner is thin for less than this length.
 const min_wedge = 0.5 * F64(mm)
 
+// A wedge's end is rounded to the grid, so it may be a little farther from the other side than was
+// asked. Its chord may be longer by up to this much, or it wouldn't be found.
+const rounding_slack = 2
+
 // A chord that meets one side squarely may be about 18 degrees off at the other.
 const slanted_share = 0.95
 
@@ -24,7 +28,7 @@ pub fn wedge_ends(edges: [Edge], width: Int) -> List<Edge> {
     sides.flat_map(side => near.filter_map(other => wedge_end(side, other, width)))
   })
 
-  chords_from(ends, edges, width + 2)
+  chords_from(ends, edges, width + rounding_slack)
 }
 
 // Returns where the side, as it heads away from the other edge's line, is `width` from it.

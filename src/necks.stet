@@ -53,11 +53,15 @@ fn gathered(pieces: [Region]) -> List<Region> {
   if pieces.size == 1 { return copy pieces }
 
   sorted = pieces.sorted_by(piece => piece.area())
+
+  // Each lobe is marked with its own index, and the last and largest spreads its mark first.
   var lobes = Map<Int, Int>()
   for index, piece in sorted {
     if holds_square(piece, Gauge.cautious.reach) { lobes[index] = index }
   }
 
+  // A thin region can come apart into nothing but scraps. The first then counts as a lobe, so that
+  // the others have something to gather around.
   if lobes.is_empty() { lobes[0] = 0 }
 
   marks = planar.spread(sorted, lobes, _ => true)

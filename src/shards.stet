@@ -4,8 +4,13 @@ import ./geometry { Edge, Rect, Region }
 import ./necks
 import ./planar
 
-// `patch` numbers the closed shape of the uncut picture that the shard is part of.
-pub data Shard { crayon: Crayon, region: Region, patch: Int = 0 }
+// `patch` numbers the closed shape of the uncut picture that the shard is part of. It's none while
+// those shapes are still being found.
+pub data Shard { crayon: Crayon, region: Region, patch: Int? = none }
+
+pub fn Shard.shares_patch(self, other: Shard) -> Bool {
+  @patch is not none and @patch == other.patch
+}
 
 // Each piece keeps its shard's crayon. The picture isn't asked again, since a sliver may be too
 // thin to have a point of its own.

@@ -119,8 +119,12 @@ test "a pocket whose mouth two shards share joins them, and not the one behind a
   lower = geometry.ring_through([at(-900, 75), at(0, 75), at(0, 150), at(0, 970), at(-900, 970)])
   behind =
     geometry.ring_through([at(400, 0), at(400, -500), at(900, -500), at(900, 75), at(400, 75)])
-  pieces =
-    [pocket, upper, lower, behind].map(edges => Shard { crayon: :red, region: Region { edges } })
+  pieces = [pocket, upper, lower, behind].map(edges => Shard {
+    crayon: :red,
+    region: Region { edges },
+    patch: 0,
+  })
+
   expect describe(join_small(pieces, page, region => region.area() < 100_000.0))
     == "red 174.3, red 28.75"
 }
