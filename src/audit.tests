@@ -1,14 +1,8 @@
 import ./geometry { Region }
-import ./sketch { rectangle }
-import ./svg_reader
+import ./sketch { framed, rectangle }
 
 const frame = Rect { left: 0, top: 0, right: 100 * mm, bottom: 100 * mm }
 const left_half = "<rect width='50' height='100' fill='red'/>"
-
-// A unit of the picture is a millimeter.
-fn framed(body: Str) -> FramedPicture {
-  svg_reader.read_picture("<svg viewBox='0 0 100 100'>{body}</svg>").framed(frame)
-}
 
 fn stripe(crayon: Crayon, left: Int, right: Int) -> Shard {
   Shard { crayon, region: Region { edges: rectangle(left, 0, right, frame.bottom) } }
@@ -17,14 +11,14 @@ fn stripe(crayon: Crayon, left: Int, right: Int) -> Shard {
 fn split_at(x: Int) -> List<Shard> { [stripe(:red, 0, x), stripe(:white, x, frame.right)] }
 
 test "a border may drift by a tenth of a millimeter, but not by more than a half" {
-  expect colors_match(split_at(each(4990, 5000, 5010)), framed(left_half))
-  expect not colors_match(split_at(each(4945, 5055)), framed(left_half))
+  expect colors_match(split_at(each(4990, 5000, 5010)), framed(frame, left_half))
+  expect not colors_match(split_at(each(4945, 5055)), framed(frame, left_half))
 }
 
 test "a shard of the wrong color is caught" {
   expect not colors_match(
     [stripe(each(Crayon.white, :dark_red), 0, 5000), stripe(:white, 5000, frame.right)],
-    framed(left_half),
+    framed(frame, left_half),
   )
 }
 
@@ -34,8 +28,8 @@ test "a lost speck is caught wherever it is, unless a shape covers it" (x: Place
   speck = "<rect x='{x}' y='{y}' width='1.1' height='1.1' fill='blue'/>"
   cover = "<rect width='100' height='100' fill='red'/>"
   whole = stripe(:red, 0, frame.right)
-  expect not colors_match([whole], framed("{cover}{speck}"))
-  expect colors_match([whole], framed("{speck}{cover}"))
+  expect not colors_match([whole], framed(frame, "{cover}{speck}"))
+  expect colors_match([whole], framed(frame, "{speck}{cover}"))
 }
 
 test "a gap or an overlap is caught, however thin" {

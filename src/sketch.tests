@@ -1,5 +1,7 @@
 // Short ways for tests to write shapes.
-import ./geometry { Edge, Point, Rect, Region }
+import ./geometry { Edge, Point, Rect, Region, mm }
+import ./picture { FramedPicture }
+import ./svg_reader
 
 pub fn at(x: Int, y: Int) -> Point { Point { x, y } }
 
@@ -16,4 +18,10 @@ pub fn ring_with_hole() -> Region {
     edges: rectangle(0, 0, 5000, 2000)
       + rectangle(100, 100, 3000, 1900).map(edge => edge.reversed()),
   }
+}
+
+// Reads SVG shapes into the frame. A unit of theirs is a millimeter.
+pub fn framed(frame: Rect, body: Str) -> FramedPicture {
+  view = "0 0 {frame.width() / mm} {frame.height() / mm}"
+  svg_reader.read_picture("<svg viewBox='{view}'>{body}</svg>").framed(frame)
 }
