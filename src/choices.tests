@@ -1,7 +1,8 @@
 import ./problems
 import ./workbook
 
-fn choose(kinds: Str, focus: Focus = Focus {}) -> Choices {
+// The kinds are written as for --problems.
+pub fn choose(kinds: Str, focus: Focus = Focus {}) -> Choices {
   Choices(problems.parse_kinds(kinds), focus)
 }
 

@@ -1,9 +1,8 @@
-import ./choices { Choices }
-import ./problems
+import ./choices { choose }
 import ./sketch { at, rectangle }
 
 fn setting_in(width: Int, height: Int, kinds: Str = "add:20") -> (Layout, Int)? {
-  largest = Choices(problems.parse_kinds(kinds)).largest_operands()
+  largest = choose(kinds).largest_operands()
   setting = try find_setting(Region { edges: rectangle(0, 0, width, height) }, largest)
   (setting.layout, setting.font_size)
 }
@@ -30,7 +29,7 @@ fn corridor_with_pocket(pocket_width: Int) -> Region {
 }
 
 test "a shard has room if a label only just fits in one corner of it" {
-  largest = Choices(problems.parse_kinds("add:20")).largest_operands()
+  largest = choose("add:20").largest_operands()
   expect roomy_setting(corridor_with_pocket(1210), largest) is none
   expect find_setting(corridor_with_pocket(1210), largest)?.center.x == 9605
   expect find_setting(corridor_with_pocket(1209), largest) is none

@@ -1,10 +1,11 @@
+import ./choices { choose }
 import ./focus { Focus }
 import ./problems
 import ./workbook
 
 fn deal_for(wanted: [Crayon], kinds: Str, seed: Int = 1, focus: Focus = Focus {}) -> Deal {
   var rng = random.new(seed)
-  deal(wanted, Choices(problems.parse_kinds(kinds), focus), edit rng)
+  deal(wanted, choose(kinds, focus), edit rng)
 }
 
 fn crayons_for(legend: Legend, answer: Int) -> List<Crayon> {
@@ -81,7 +82,7 @@ test "one table of one kind has all its facts dealt, if there are that many prob
   var rng = random.new(seed)
   (name, limit) = (each("multiply", "divide"), rng.between(2, 24))
   table = rng.between(1, limit)
-  choices = Choices(problems.parse_kinds("{name}:{max(table, 2)},{name}:{limit}"), Focus {
+  choices = choose("{name}:{max(table, 2)},{name}:{limit}", Focus {
     tables: [table],
     smallest: rng.between(1, table),
   })

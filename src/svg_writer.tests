@@ -1,6 +1,5 @@
-import ./choices { Choices }
+import ./choices { choose }
 import ./printout { expect_solvable, read_printout }
-import ./problems
 import ./svg_reader
 
 // Stripes that grow from too narrow for a label, through columns, to rows, around an island.
@@ -16,11 +15,7 @@ fn stripes(kinds: Str, seed: Int) -> Worksheet {
   picture = svg_reader.read_picture(
     "<svg viewBox='0 0 120 120'>{body}<rect x='94' y='9' width='2' height='2'/></svg>"
   )
-  worksheet.make(picture, worksheet.Request {
-    choices: Choices(problems.parse_kinds(kinds)),
-    shard_count: 12,
-    seed,
-  })
+  worksheet.make(picture, worksheet.Request { choices: choose(kinds), shard_count: 12, seed })
 }
 
 test "working the printed sheet gives the printed key" (seed: Int) {
@@ -41,7 +36,6 @@ test "the page has its real size, and names its crayons" {
 
 test "a sideways sheet asks to be printed sideways, and at its real size" {
   picture = svg_reader.read_picture("<svg viewBox='0 0 2 1'><rect width='1' height='1'/></svg>")
-  made =
-    worksheet.make(picture, worksheet.Request { choices: Choices(problems.parse_kinds("add")) })
+  made = worksheet.make(picture, worksheet.Request { choices: choose("add") })
   expect draw(made, :sheet, 1).contains("<style>@page\{size:279.4mm 215.9mm;margin:0}</style>")
 }

@@ -1,13 +1,13 @@
 import ./blanks { blank_between, expect_one_problem_per_shape }
+import ./choices { choose }
 import ./drawings { Drawing }
 import ./printout { Printout, Spot, Wax, expect_solvable, read_printout, sides }
-import ./problems
 import ./svg_reader
 import ./svg_writer
 
 fn make_from(body: Str, kinds: Str = "add", view: Str = "0 0 100 100") -> Worksheet {
   picture = svg_reader.read_picture("<svg viewBox='{view}'>{body}</svg>")
-  make(picture, Request { choices: Choices(problems.parse_kinds(kinds)) })
+  make(picture, Request { choices: choose(kinds) })
 }
 
 test "a speck comes filled, and its crayon stays out of the legend" {
@@ -106,7 +106,7 @@ test "any polygons on a grid give a sheet that colors in as they do" (
 
   _ = expect_faithful(
     Drawing { corner: (0.0, 0.0), size: (10.0, 10.0), figures },
-    Request { choices: Choices(problems.parse_kinds("add,divide")), shard_count, seed },
+    Request { choices: choose("add,divide"), shard_count, seed },
   )
 }
 
@@ -132,9 +132,7 @@ fn expect_faithful_at_random(seed: Int) {
   drawing = drawings.random_drawing(edit rng)
   limits = random_limits(edit rng)
   sheet = expect_faithful(drawing, Request {
-    choices: Choices(
-      problems.parse_kinds(limits.map(((name, limit)) => "{name}:{limit}").join(","))
-    ),
+    choices: choose(limits.map(((name, limit)) => "{name}:{limit}").join(",")),
     shard_count: rng.between(1, 100),
     paper: Paper.all[rng.below(Paper.all.size)],
     seed,
@@ -169,7 +167,7 @@ test "ten nested squares give a sheet that colors in as they do" {
 
   _ = expect_faithful(
     Drawing { corner: (0.0, 0.0), size: (100.0, 100.0), figures },
-    Request { choices: Choices(problems.parse_kinds("add,subtract")), shard_count: 200, seed: 13 },
+    Request { choices: choose("add,subtract"), shard_count: 200, seed: 13 },
   )
 }
 
@@ -185,7 +183,7 @@ const rocket_svg: Str = embed "../pictures/rocket.svg"
 
 // Only the fish's eye is too small for a problem.
 fn expect_no_empty_shape(sample: Sample, seed: Int) {
-  request = Request { choices: Choices(problems.parse_kinds("add,subtract")), seed }
+  request = Request { choices: choose("add,subtract"), seed }
   sheet =
     read_printout(svg_writer.draw(make(svg_reader.read_picture(sample.svg), request), :sheet, seed))
   expect_one_problem_per_shape(sheet)
@@ -263,7 +261,7 @@ test "gaps under a tenth of a millimeter never keep tiles apart, or make a shard
     loose.push(drawings.polygon(shrunk(tile, edit rng), wax, false))
   }
 
-  request = Request { choices: Choices(problems.parse_kinds("add")), seed }
+  request = Request { choices: choose("add"), seed }
   uncut = Request { ..request, shard_count: 1 }
   expect crayons_and_fills(loose, uncut) == crayons_and_fills(tight, uncut)
   expect not crayons_and_fills(loose, request).any(((_, is_filled)) => is_filled)
@@ -284,7 +282,7 @@ test "no speck is left where six slanted gaps meet" {
     drawings.polygon(corners, :red, false)
   })
 
-  request = Request { choices: Choices(problems.parse_kinds("add")), shard_count: 1 }
+  request = Request { choices: choose("add"), shard_count: 1 }
   expect crayons_and_fills(tiles, request) == [("red", false), ("white", false)]
 }
 
@@ -298,7 +296,7 @@ test "stripes that are hairlines themselves still show, across thinner gaps" {
     )
   })
 
-  request = Request { choices: Choices(problems.parse_kinds("add")), shard_count: 1 }
+  request = Request { choices: choose("add"), shard_count: 1 }
   expect crayons_and_fills(stripes, request) == [("red", false), ("white", false)]
 }
 
@@ -313,6 +311,6 @@ test "the thin end of a widening gap keeps nothing apart, and a line of 0.2 mm s
     ),
   ]
 
-  request = Request { choices: Choices(problems.parse_kinds("add")), shard_count: 1 }
+  request = Request { choices: choose("add"), shard_count: 1 }
   expect crayons_and_fills(halves, request).count(((name, _)) => name == "red") == red_count
 }
