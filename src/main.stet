@@ -5,13 +5,12 @@ import system
 import ./choices { Choices }
 import ./crayons { Tub }
 import ./focus { Focus, Regroup, parse_tables }
-import ./legend { TooFewAnswers }
 import ./page { Paper }
 import ./picture { Picture }
 import ./problems
 import ./svg_reader
 import ./svg_writer
-import ./worksheet { LacksCrayon, NoRoom, Request, Worksheet }
+import ./worksheet { Request, Worksheet }
 
 // Nothing is saved over the file that the picture was read from, and files change in no other way.
 claim before io.save(target, _) {
@@ -58,48 +57,8 @@ fn stop(failure: Failure, take message: Text) -> Stop { Stop { failure, message 
 
 fn load_picture(path: Path, name: Str) -> Picture {
   text = io.read_text(path) catch e { fail stop(:bad_command, "{e}") }
-  picture = svg_reader.read_picture(text) catch e {
+  svg_reader.read_picture(text) catch e {
     fail stop(:unusable_picture, "{name}:{e.line}: {e.reason}")
-  }
-
-  if picture.shapes.is_empty() {
-    fail stop(:unusable_picture, "the picture has no filled shapes")
-  }
-
-  picture
-}
-
-// `picture` is the original with its stand-ins.
-fn make_worksheet(original: Picture, picture: Picture, request: Request) -> Worksheet {
-  made = worksheet.make(picture, request) catch e {
-    fail stop(:unusable_picture, match e {
-      NoRoom(_) => "no part of the picture has room for a problem"
-      LacksCrayon(lack) => "the picture needs {lack.crayon.title} or another colored crayon, but --without leaves none, and black, gray or white can't stand in for a strong color"
-      TooFewAnswers(few) => "the picture needs {few.crayon_count} crayons, but these problems have only {few.answer_count.with_noun("answer", "answers")}, so {request.choices.focus.advice()}"
-    })
-  }
-
-  if Set.of(made.cells.map(cell => cell.shard.crayon)).size == 1 {
-    refuse_if_erased(original, request)
-  }
-
-  is_all_white = made.cells.all(cell => cell.shard.crayon == :white)
-  if is_all_white and not picture.framed(made.page.frame).coverage().has(true) {
-    fail stop(:unusable_picture, "none of the picture's filled shapes can be seen")
-  }
-
-  made
-}
-
-// A sheet of one crayon is only made of a picture that would have given one anyway.
-fn refuse_if_erased(original: Picture, request: Request) {
-  if original.shapes.all(shape => request.tub.has(shape.paint.crayon)) { return }
-
-  shown = worksheet.crayons_shown(original, request.paper)
-  missing = shown.filter(crayon => not request.tub.has(crayon))
-  if shown.size > 1 and not missing.is_empty() {
-    names = missing.map(crayon => crayon.title).sorted().join(" and ")
-    fail stop(:unusable_picture, "without {names}, the whole sheet would be one color")
   }
 }
 
@@ -168,8 +127,7 @@ fn read_choices(options: Options) -> Choices {
 fn run(options: Options) {
   choices = read_choices(options)
   tub = Tub.without(options.without) catch e { fail stop(:bad_command, "--without: {e.message()}") }
-  original = load_picture(options.picture.path(), options.picture.text())
-  picture = original.with_stand_ins(tub)
+  picture = load_picture(options.picture.path(), options.picture.text())
   request = Request {
     choices,
     tub,
@@ -178,7 +136,10 @@ fn run(options: Options) {
     seed: options.seed,
   }
 
-  made = make_worksheet(original, picture, request)
+  made = worksheet.make(picture, request) catch e {
+    fail stop(:unusable_picture, e.message(choices.focus))
+  }
+
   sheet: Path = options.sheet?.path() else "sheet.svg"
   key: Path = options.key?.path() else "key.svg"
   save_both(made, options.seed, options.picture.path(), sheet, key) catch io.Error(e) {
@@ -190,7 +151,7 @@ fn run(options: Options) {
   )
   Console.print(summary(made))
   if choices.focus.is_given() { Console.print(variety(choices)) }
-  for crayon in picture.shared_crayons(made.page.frame) {
+  for crayon in picture.shared_crayons(tub, made.page.frame) {
     Console.print("More than one of the picture's colors became {crayon.title}.")
   }
 }

@@ -35,15 +35,14 @@ pub fn Picture.with_stand_ins(self, tub: Tub) -> Picture {
   Picture { aspect: @aspect, shapes }
 }
 
-// Returns the crayons that stand for more than one of the picture's colors. The paper's is one of
-// those, if it shows in the frame.
-pub fn Picture.shared_crayons(self, frame: Rect) -> List<Crayon> {
+// Returns the crayons that stand for more than one of the picture's colors, once it has its
+// stand-ins. The paper's is one of those colors, if it shows in the frame.
+pub fn Picture.shared_crayons(self, tub: Tub, frame: Rect) -> List<Crayon> {
+  paints = Set.of(@shapes.map(shape => shape.paint)).map(paint => paint.with_stand_in(tub))
   Crayon.all.filter(crayon => {
-    used = Set.of(
-      @shapes.filter(shape => shape.paint.crayon == crayon).map(shape => shape.paint.color.rgba)
-    )
+    used = Set.of(paints.filter(paint => paint.crayon == crayon).map(paint => paint.color.rgba))
     is_off_white = crayon == :white and not used.is_empty() and not used.has(paper_rgba)
-    used.size > 1 or (is_off_white and @framed(frame).coverage().has(false))
+    used.size > 1 or (is_off_white and @framed(frame).shows_paper())
   })
 }
 
@@ -132,12 +131,23 @@ pub fn FramedPicture.near(self, area: Rect) -> FramedPicture {
   FramedPicture { frame: @frame, layers: @layers.filter(layer => layer.bounds.overlaps(area)) }
 }
 
-// Whether a shape covers each of some points. Every patch that's over a millimeter wide has one.
-pub fn FramedPicture.coverage(self) -> List<Bool> {
+// Whether any shape is in view. This may miss one that's under a millimeter wide.
+pub fn FramedPicture.shows_paint(self) -> Bool { @sample_points().any(point => @is_painted(point)) }
+
+// Whether any bare paper is in view. This too may miss what's under a millimeter wide.
+pub fn FramedPicture.shows_paper(self) -> Bool {
+  @sample_points().any(point => not @is_painted(point))
+}
+
+fn FramedPicture.is_painted(self, point: Point) -> Bool {
+  @layers.any(layer => layer.covers(point))
+}
+
+// Returns a point in each part of the picture that's over a millimeter wide.
+fn FramedPicture.sample_points(self) -> List<Point> {
   require @frame.left <= @frame.right and @frame.top <= @frame.bottom
 
-  outlines.clearings(@frame, @shape_edges(), mm / 5, mm / 2)
-    .map(rect => @layers.any(layer => layer.covers(rect.center())))
+  outlines.clearings(@frame, @shape_edges(), mm / 5, mm / 2).map(rect => rect.center())
 }
 
 // Moves a point off the frame's left or bottom side, which no shape counts as covering.

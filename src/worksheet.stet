@@ -3,8 +3,9 @@ import random
 import ./audit
 import ./choices { Choices }
 import ./crayons { Crayon, Tub }
+import ./focus { Focus }
 import ./labels { Label }
-import ./legend { Legend }
+import ./legend { Legend, TooFewAnswers }
 import ./outlines
 import ./page { Page, Paper }
 import ./patches
@@ -32,11 +33,28 @@ pub fn Worksheet.shards(self) -> List<Shard> { @cells.map(cell => cell.shard) }
 
 pub fn Worksheet.problems(self) -> List<Problem> { @cells.filter_map(cell => cell.label?.problem) }
 
-// No shard has room for a problem.
-pub data NoRoom {}
+// Why no sheet is made of a picture.
+pub type Refusal =
+  | no_shapes
+  | nothing_in_view
+  | no_room
+  | no_stand_in(Crayon)
+  | erased(missing: List<Crayon>)
+  | too_few_answers(TooFewAnswers)
 
-// A shard's crayon isn't in the tub, and has no stand-in.
-pub data LacksCrayon { crayon: Crayon }
+pub fn Refusal.message(self, focus: Focus) -> Text {
+  match self {
+    :no_shapes => "the picture has no filled shapes"
+    :nothing_in_view => "none of the picture's filled shapes can be seen"
+    :no_room => "no part of the picture has room for a problem"
+    :no_stand_in(crayon) => "the picture needs {crayon.title} or another colored crayon, but --without leaves none, and black, gray or white can't stand in for a strong color"
+    :erased(missing) => {
+      names = missing.map(crayon => crayon.title).sorted().join(" and ")
+      "without {names}, the whole sheet would be one color"
+    }
+    :too_few_answers(few) => "the picture needs {few.crayon_count} crayons, but these problems have only {few.answer_count.with_noun("answer", "answers")}, so {focus.advice()}"
+  }
+}
 
 pub spec fn is_sound(cell: Cell, legend: Legend, choices: Choices) -> Bool {
   label = cell.label else return labels.lacks_room(cell.shard.region, choices.largest_operands())
@@ -52,7 +70,49 @@ spec fn Worksheet.lists_only_needed(self) -> Bool {
   }
 }
 
-pub fn make(picture: Picture, request: Request) -> Worksheet {
+// Gives the picture its stand-ins and makes its sheet, or fails with a Refusal.
+pub fn make(original: Picture, request: Request) -> Worksheet {
+  // What's claimed of a draft holds for every sheet.
+  claim if succeeds {
+    result == draft(original.with_stand_ins(request.tub), request)
+  }
+
+  if original.shapes.is_empty() { fail Refusal.no_shapes }
+
+  made = draft(original.with_stand_ins(request.tub), request)
+  if made.only_crayon() is some(crayon) {
+    refuse_if_erased(original, request)
+    if crayon == :white and not original.framed(made.page.frame).shows_paint() {
+      fail Refusal.nothing_in_view
+    }
+  }
+
+  made
+}
+
+// Returns none if the sheet has several crayons. White and filled shards count.
+fn Worksheet.only_crayon(self) -> Crayon? {
+  [crayon] = Set.of(@cells.map(cell => cell.shard.crayon)).keys() else return none
+  crayon
+}
+
+// A sheet of one crayon is only made of a picture that would have given one anyway.
+fn refuse_if_erased(original: Picture, request: Request) {
+  if original.shapes.all(shape => request.tub.has(shape.paint.crayon)) { return }
+
+  shown = crayons_shown(original, request.paper)
+  missing = shown.filter(crayon => not request.tub.has(crayon))
+  if shown.size > 1 and not missing.is_empty() { fail Refusal.erased(missing.keys()) }
+}
+
+// Returns the crayons that the picture's sheet would show, including white and those that come
+// filled.
+fn crayons_shown(picture: Picture, paper: Paper) -> Set<Crayon> {
+  Set.of(patches.find(picture.framed(page_for(picture, paper).frame)).map(shard => shard.crayon))
+}
+
+// Cuts, labels and checks the sheet for a picture that has its stand-ins, even if it's blank.
+fn draft(picture: Picture, request: Request) -> Worksheet {
   claim if succeeds {
     every cell in result.cells { is_sound(cell, result.legend, request.choices) }
   }
@@ -99,7 +159,7 @@ pub fn make(picture: Picture, request: Request) -> Worksheet {
 
   // This waits for the shards, since a shape that can't be seen needs no crayon.
   if pieces.first_where(shard => not request.tub.has(shard.crayon)) is some(shard) {
-    fail LacksCrayon { crayon: shard.crayon }
+    fail Refusal.no_stand_in(shard.crayon)
   }
 
   made = label_shards(layout, pieces, request.choices, edit rng)
@@ -117,12 +177,6 @@ pub fn make(picture: Picture, request: Request) -> Worksheet {
 fn page_for(picture: Picture, paper: Paper) -> Page {
   crayon_count = Set.of(picture.shapes.map(shape => shape.paint.crayon) + [Crayon.white]).size
   page.lay_out(paper, picture.aspect, crayon_count)
-}
-
-// Returns the crayons that the picture's sheet would show, including white and those that come
-// filled.
-pub fn crayons_shown(picture: Picture, paper: Paper) -> Set<Crayon> {
-  Set.of(patches.find(picture.framed(page_for(picture, paper).frame)).map(shard => shard.crayon))
 }
 
 fn label_shards(
@@ -160,9 +214,12 @@ fn label_shards(
     }
   }
 
-  if roomy.is_empty() { fail NoRoom {} }
+  if roomy.is_empty() { fail Refusal.no_room }
 
-  dealt = legend.deal(roomy.map(each => each.0.crayon), choices, edit rng)
+  dealt = legend.deal(roomy.map(each => each.0.crayon), choices, edit rng) catch few {
+    fail Refusal.too_few_answers(few)
+  }
+
   for i, (shard, setting) in roomy {
     // The filled cells are sound whatever the legend is, and each label keeps them all so.
     invariant every cell in cells { is_sound(cell, dealt.legend, choices) }

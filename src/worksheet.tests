@@ -5,13 +5,13 @@ import ./printout { Printout, Spot, Wax, expect_solvable, read_printout, sides }
 import ./svg_reader
 import ./svg_writer
 
-fn make_from(body: Str, kinds: Str = "add", view: Str = "0 0 100 100") -> Worksheet {
+fn draft_from(body: Str, kinds: Str = "add", view: Str = "0 0 100 100") -> Worksheet {
   picture = svg_reader.read_picture("<svg viewBox='{view}'>{body}</svg>")
-  make(picture, Request { choices: choose(kinds) })
+  draft(picture, Request { choices: choose(kinds) })
 }
 
 test "a speck comes filled, and its crayon stays out of the legend" {
-  sheet = make_from(
+  sheet = draft_from(
     "<rect width='50' height='100' fill='red'/><rect x='70' y='70' width='2' height='2'/>"
   )
   expect sheet.cells.filter(cell => cell.label is none).map(cell => cell.shard.crayon) == [:black]
@@ -20,7 +20,7 @@ test "a speck comes filled, and its crayon stays out of the legend" {
 
 test "a shard doesn't come filled if a label just fits at one end of it" {
   corridor = "1000,5000 9000,5000 9000,4990 10220,4990 10220,5370 1000,5370"
-  sheet = make_from("<polygon points='{corridor}' fill='red'/>", view: "0 0 19190 19190")
+  sheet = draft_from("<polygon points='{corridor}' fill='red'/>", view: "0 0 19190 19190")
   expect sheet.cells.filter(cell => cell.shard.crayon == :red).map(cell => cell.label is none)
     == [false]
 }
@@ -31,7 +31,7 @@ test "a thin line keeps its color when a hairline runs off from it" {
     "17000,1000 17999,9150 1000,9150 1000,9210 18000,9210 18000,9150",
     "12000,1000 17999,9010 1000,9010 1000,9070 18000,9070 18000,9010",
   )
-  sheet = make_from("<polygon points='{line}' fill='red'/>", view: "0 0 19190 19190")
+  sheet = draft_from("<polygon points='{line}' fill='red'/>", view: "0 0 19190 19190")
   red = sheet.cells.filter(cell => cell.shard.crayon == :red)
   expect red.sum(cell => cell.shard.region.area()) >= 16_900.0 * 60.0
 }
@@ -43,24 +43,23 @@ test "tiles that are a hair apart keep their colors" {
     "<rect x='{column * 1599}' y='{row * 1599}' width='1598' height='1598' fill='{fill}'/>"
   })
 
-  sheet = make_from(tiles.join(""), view: "0 0 19190 19190")
+  sheet = draft_from(tiles.join(""), view: "0 0 19190 19190")
   expect sheet.legend.bands.map(band => band.crayon.name).sorted() == ["blue", "red"]
 }
 
 test "a picture that's too thin for any problem is refused" {
-  expect make_from("", view: each("0 0 1000 1", "0 0 1 1000", "0 0 1e300 1e-300")) fails NoRoom {}
+  expect draft_from("", view: each("0 0 1000 1", "0 0 1 1000", "0 0 1e300 1e-300")) fails :no_room
 }
 
 test "the problems need an answer for each crayon" {
-  expect make_from("<rect width='50' height='100'/>", "add:2") fails legend.TooFewAnswers {
-    answer_count: 1,
-    crayon_count: 2,
-  }
+  expect draft_from("<rect width='50' height='100'/>", "add:2") fails :too_few_answers(
+    TooFewAnswers { answer_count: 1, crayon_count: 2 }
+  )
 }
 
 // Checks the printed pages against the drawing itself. It returns the sheet.
 fn expect_faithful(drawing: Drawing, request: Request) -> Printout {
-  made = make(svg_reader.read_picture(drawing.svg()), request)
+  made = draft(svg_reader.read_picture(drawing.svg()), request)
   sheet = read_printout(svg_writer.draw(made, :sheet, 1))
   key = read_printout(svg_writer.draw(made, :key, 1))
   expect_solvable(sheet, key)
@@ -184,8 +183,9 @@ const rocket_svg: Str = embed "../pictures/rocket.svg"
 // Only the fish's eye is too small for a problem.
 fn expect_no_empty_shape(sample: Sample, seed: Int) {
   request = Request { choices: choose("add,subtract"), seed }
-  sheet =
-    read_printout(svg_writer.draw(make(svg_reader.read_picture(sample.svg), request), :sheet, seed))
+  sheet = read_printout(
+    svg_writer.draw(draft(svg_reader.read_picture(sample.svg), request), :sheet, seed)
+  )
   expect_one_problem_per_shape(sheet)
   expect sheet.shards.count(shard => shard.words.is_empty()) == sample.filled_count
 }
@@ -237,7 +237,7 @@ fn shrunk(tile: [Spot], edit rng: random.Rng) -> List<Spot> {
 
 fn crayons_and_fills(figures: [drawings.Figure], request: Request) -> List<(Text, Bool)> {
   drawing = Drawing { corner: (0.0, 0.0), size: (19_190.0, 19_190.0), figures: copy figures }
-  made = make(svg_reader.read_picture(drawing.svg()), request)
+  made = draft(svg_reader.read_picture(drawing.svg()), request)
   made.cells.map(cell => ("{cell.shard.crayon.name}", cell.label is none)).sorted()
 }
 
