@@ -1,11 +1,7 @@
 // All that the teacher chose about the problems: their kinds, and the focus that narrows them.
-import random
 import ./focus { Focus, Table }
 import ./pool { Pool }
 import ./problems { Kind, Kinds, Operands, Operation, Problem }
-
-// Each kind takes a while to count, and a sheet has fewer problems than this.
-const max_sampled_kinds = 1000
 
 // Each kind has at least one allowed problem, and so does each table.
 pub type Choices { pub readonly kinds: Kinds, pub readonly focus: Focus }
@@ -44,7 +40,7 @@ pub spec fn Choices.allows(self, problem: Problem) -> Bool {
 }
 
 // Each allowed problem is in just one of these, since a higher limit allows all that a lower does.
-fn Choices.pools(self) -> List<Pool> {
+pub fn Choices.pools(self) -> List<Pool> {
   claim result.size > 0
   claim every problem: Problem {
     @allows(problem) == any pool in result { pool.has(problem) }
@@ -186,28 +182,4 @@ pub fn Choices.largest_operands(self) -> Operands {
   }
 
   largest
-}
-
-// Returns about `size` allowed problems, shared evenly among the kinds. However rare some answers
-// are, they have `answer_count` different ones, or else all that there are.
-pub fn Choices.sample(self, size: Size, answer_count: Size, edit rng: random.Rng) -> List<Problem> {
-  claim every problem in result { @allows(problem) }
-
-  var sample = List<Problem>()
-  kinds = rng.sample(@kinds, max_sampled_kinds)
-  for kind in kinds {
-    sample.extend(Pool { kind, focus: @focus }.draw(size.ceil_div(kinds.size), edit rng))
-  }
-
-  var answers = Set.of(sample.map(problem => Int(problem.answer)))
-  for pool in @pools() {
-    for answer in pool.answers() {
-      if answers.size >= answer_count or answers.has(answer) { continue }
-      answers.add(answer)
-      sample.push(pool.draw_with(answer, edit rng))
-    }
-  }
-
-  rng.shuffle(edit sample)
-  sample
 }

@@ -1,3 +1,4 @@
+import random
 import ./problems
 import ./workbook
 
@@ -59,13 +60,6 @@ test "narrower choices only ask for room for the numbers that are left" (seed: I
   (listed, largest) = (workbook.all_chosen(choices), choices.largest_operands())
   expect listed.map(sum => sum.left).max() == largest.left
   expect listed.map(sum => sum.right).max() == largest.right
-}
-
-test "a sample has as many answers as are asked for, or all that there are" {
-  var rng = random.new(1)
-  (asked, found) = each((10, 10), (19, 19), (50, 19))
-  sample = choose("add:22", Focus { smallest: 2 }).sample(1, asked, edit rng)
-  expect Set.of(sample.map(problem => problem.answer)).size == found
 }
 
 test "a sheet only misses a fact if it has problems enough for them all" {

@@ -2,13 +2,8 @@
 import random
 import ./choices { Choices }
 import ./crayons { Crayon }
-import ./problems { Kinds, Problem }
-
-// The ranges are fitted to this many problems of each kind, so that the kinds are evenly mixed.
-const sample_size = 1000
-
-// With a focus, the kinds share this many, so that a long list of kinds isn't slow to deal from.
-const focused_sample_size = 4000
+import ./problems { Problem }
+import ./sampling
 
 const legend_tries = 16
 
@@ -62,7 +57,7 @@ pub fn deal(wanted: [Crayon], choices: Choices, edit rng: random.Rng) -> Deal {
   // The class isn't asked for a crayon that no problem needs.
   claim if succeeds { result.legend.only_lists(wanted) }
 
-  sample = sample_for(wanted, choices, edit rng)
+  sample = sampling.draw(wanted, choices, edit rng)
   legend = choose_legend(sample, wanted, choices.needs_every_fact(wanted.size), edit rng)
   is_one_table = choices.is_one_table()
   var problems = List<Problem>(), uses = Map<Problem, Int>(), fact_uses = Map<Int, Int>()
@@ -74,34 +69,6 @@ pub fn deal(wanted: [Crayon], choices: Choices, edit rng: random.Rng) -> Deal {
   }
 
   Deal { legend, problems }
-}
-
-fn sample_for(wanted: [Crayon], choices: Choices, edit rng: random.Rng) -> List<Problem> {
-  claim every problem in result { choices.allows(problem) }
-
-  if choices.focus.is_given() {
-    return choices.sample(focused_sample_size, wanted.size, edit rng)
-  }
-
-  // Drawing these any other way would change the sheet that a teacher's seed gives.
-  sample = draw_sample(choices.kinds, sample_size, edit rng)
-
-  // A sample can miss a rare answer, such as 2 among the sums to 22, when every answer is needed.
-  if Set.of(sample.map(problem => problem.answer)).size < Set.of(wanted).size {
-    return draw_sample(choices.kinds, 20 * sample_size, edit rng)
-  }
-
-  sample
-}
-
-fn draw_sample(kinds: Kinds, size: Int, edit rng: random.Rng) -> List<Problem> {
-  claim every problem in result {
-    any kind in kinds { kind.allows(problem) }
-  }
-
-  var sample = List<Problem>()
-  for _ in 0..size * kinds.size { sample.push(kinds[rng.below(kinds.size)].draw(edit rng)) }
-  sample
 }
 
 // A problem only comes up twice once all of its crayon's problems have been used. Ties go by

@@ -1,9 +1,8 @@
 import ./choices { choose }
 import ./focus { Focus }
-import ./problems
 import ./workbook
 
-fn deal_for(wanted: [Crayon], kinds: Str, seed: Int = 1, focus: Focus = Focus {}) -> Deal {
+pub fn deal_for(wanted: [Crayon], kinds: Str, seed: Int = 1, focus: Focus = Focus {}) -> Deal {
   var rng = random.new(seed)
   deal(wanted, choose(kinds, focus), edit rng)
 }
@@ -40,16 +39,6 @@ test "no problem repeats while there are others, and the kinds are mixed" {
 test "the busiest crayon gets answers that have many problems" {
   wanted = List.filled(20, Crayon.blue) + [Crayon.red, :green, :gray, :pink, :tan, :yellow]
   expect Set.of(deal_for(wanted, "add:10", each(0..10)).problems[..20]).size >= 15
-}
-
-test "a rare answer counts, even if the first sample misses it" {
-  kinds = problems.parse_kinds("add:22")
-  seed = List.filled_by(1000, i => i).first_where(seed => {
-    var rng = random.new(seed)
-    not draw_sample(kinds, sample_size, edit rng).any(problem => problem.answer == 2)
-  }) else panic("about one sample in 80 has no 1 + 1")
-
-  expect deal_for(Crayon.all, "add:22", seed).legend.bands.size == 21
 }
 
 test "a deal keeps to the choices, and only fails if they truly have too few answers" (
