@@ -123,9 +123,15 @@ spec fn times_taken(problem: Problem, table: Int) -> Int {
   if problem.right == table { problem.left } else { problem.right }
 }
 
-// A sheet with this many problems has to have every fact.
-pub fn Choices.needs_every_fact(self, problem_count: Int) -> Bool {
-  @is_one_table() and @facts().size <= problem_count
+// What a sheet does about the facts of a single table.
+pub type TableRule =
+  | not_one_table    // The sheet isn't for one table and one kind.
+  | new_facts_first  // It has too few problems for them all, and prefers the least used.
+  | every_fact       // It prefers the least used too, and has to have them all.
+
+pub fn Choices.table_rule(self, problem_count: Int) -> TableRule {
+  if not @is_one_table() { return :not_one_table }
+  if @facts().size <= problem_count { :every_fact } else { :new_facts_first }
 }
 
 pub spec fn Choices.is_covered_by(self, problems: [Problem]) -> Bool {
@@ -142,7 +148,7 @@ pub fn Choices.misses_a_fact(self, problems: [Problem]) -> Bool {
     @is_covered_by(problems)
   }
 
-  @needs_every_fact(problems.size)
+  @table_rule(problems.size) == :every_fact
     and not @facts().all(fact => problems.any(problem => problem.is_same_fact(fact)))
 }
 

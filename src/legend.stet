@@ -1,6 +1,6 @@
 // Gives each crayon a range of answers, and deals out problems whose answers select the right one.
 import random
-import ./choices { Choices }
+import ./choices { Choices, TableRule }
 import ./crayons { Crayon }
 import ./problems { Problem }
 import ./sampling
@@ -58,36 +58,50 @@ pub fn deal(wanted: [Crayon], choices: Choices, edit rng: random.Rng) -> Deal {
   claim if succeeds { result.legend.only_lists(wanted) }
 
   sample = sampling.draw(wanted, choices, edit rng)
-  legend = choose_legend(sample, wanted, choices.needs_every_fact(wanted.size), edit rng)
-  is_one_table = choices.is_one_table()
-  var problems = List<Problem>(), uses = Map<Problem, Int>(), fact_uses = Map<Int, Int>()
+  rule = choices.table_rule(wanted.size)
+  legend = choose_legend(sample, wanted, rule, edit rng)
+  var problems = List<Problem>(), uses = Uses {}
   for crayon in wanted {
-    problem = least_used(sample, legend, crayon, uses, fact_uses)
-    uses.increment(problem)
-    if is_one_table { fact_uses.increment(problem.answer) }
+    problem = least_used(sample, legend, crayon, uses, rule)
+    uses.add(problem)
     problems.push(problem)
   }
 
   Deal { legend, problems }
 }
 
-// A problem only comes up twice once all of its crayon's problems have been used. Ties go by
-// `fact_uses`, which counts a table's facts by their answers, so a new fact comes before 8 × 7
-// follows 7 × 8.
+// How often each problem and each answer has been dealt.
+type Uses { by_problem: Map<Problem, Int> = Map(), by_answer: Map<Int, Int> = Map() }
+
+fn Uses.add(edit self, problem: Problem) {
+  @by_problem.increment(problem)
+  @by_answer.increment(problem.answer)
+}
+
+// The lowest rank is dealt first. In one table each answer has one fact, so a tie goes to a new
+// fact before 8 × 7 follows 7 × 8.
+fn Uses.rank(self, problem: Problem, rule: TableRule) -> (Int, Int) {
+  fact_uses = match rule {
+    :not_one_table => 0
+    :new_facts_first | :every_fact => @by_answer.get(problem.answer) else 0
+  }
+
+  (@by_problem.get(problem) else 0, fact_uses)
+}
+
+// A problem only comes up twice once all of its crayon's problems have been used.
 fn least_used(
   sample: [Problem],
   legend: Legend,
   crayon: Crayon,
-  uses: Map<Problem, Int>,
-  fact_uses: Map<Int, Int>,
+  uses: Uses,
+  rule: TableRule,
 ) -> Problem {
   claim sample.has(result) and legend.selects(result.answer, crayon)
 
   band = legend.bands.first_where(each => each.crayon == crayon)
     else panic("every wanted crayon has a range")
-  sample
-      .filter(problem => band.has(problem.answer))
-      .min_by(problem => (uses.get(problem) else 0, fact_uses.get(problem.answer) else 0))
+  sample.filter(problem => band.has(problem.answer)).min_by(problem => uses.rank(problem, rule))
     else panic("every range has an answer from the sample")
 }
 
@@ -96,7 +110,7 @@ fn least_used(
 fn choose_legend(
   sample: [Problem],
   wanted: [Crayon],
-  needs_every_answer: Bool,
+  rule: TableRule,
   edit rng: random.Rng,
 ) -> Legend {
   claim if succeeds { result.only_lists(wanted) }
@@ -109,7 +123,7 @@ fn choose_legend(
   // tie. Where answers are scarce, the busy crayons need them more.
   for extra_weight in [4, 0] {
     for _ in 0..legend_tries {
-      legends.push(divide_answers(answers, wanted, extra_weight, needs_every_answer, edit rng))
+      legends.push(divide_answers(answers, wanted, extra_weight, rule, edit rng))
     }
   }
 
@@ -125,7 +139,7 @@ fn divide_answers(
   answers: [Int],
   wanted: [Crayon],
   extra_weight: Size,
-  needs_every_answer: Bool,
+  rule: TableRule,
   edit rng: random.Rng,
 ) -> Legend {
   claim if succeeds { result.only_lists(wanted) }
@@ -145,8 +159,9 @@ fn divide_answers(
 
     // It takes at least one answer, and leaves at least one for each crayon after it.
     var least = taken + 1, most = distinct.size - (crayons.size - 1 - i)
-    if needs_every_answer {
-      // Neither it nor the crayons after it can have more answers than shards.
+    if rule == :every_fact {
+      // Each answer is a fact that needs a shard. So neither this crayon nor those after it can
+      // have more answers than shards.
       least = max(least, distinct.size - shard_counts[i + 1..].sum())
       most = min(most, taken + shard_counts[i])
     }
