@@ -316,32 +316,7 @@ fn property(tag: Tag, name: Str) -> Text? {
   if value.lower_ascii() is "inherit" | "unset" { none } else { value }
 }
 
-// Returns the style attribute's last value for the property, or its last that's marked important.
-fn declared(tag: Tag, name: Str) -> Text? {
-  style = without_comments(try tag.get("style"))
-  var plain: Str? = none, important: Str? = none
-  for declaration in style.split(';') {
-    (key, some(rest)) = declaration.cut(':') else continue
-    if key.trim().lower_ascii().trim_prefix("-webkit-") != name { continue }
-
-    (value, mark) = rest.cut('!')
-    if mark is none { plain = value }
-    if mark?.trim().lower_ascii() == "important" { important = value }
-  }
-
-  (try (important else plain)).trim()
-}
-
-// As in CSS, a comment counts as a space, and one that's left open runs to the end.
-fn without_comments(style: Str) -> Text {
-  var kept = "", rest = style
-  while rest.cut_text("/*") is (before, some(comment)) {
-    kept.add("{before} ")
-    rest = comment.cut_text("*/").1 else ""
-  }
-
-  kept + rest
-}
+fn declared(tag: Tag, name: Str) -> Text? { svg_syntax.style_value(try tag.get("style"), name) }
 
 // The elements that can be read as polygons.
 type Figure = polygon | polyline | path | rect | circle | ellipse

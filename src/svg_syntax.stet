@@ -154,3 +154,30 @@ fn eat_integer(edit input: Scanner) {
   _ = input.eat("-") or input.eat("+")
   input.skip_while(digits)
 }
+
+// Returns a style's last value for the property, or its last that's marked important.
+pub fn style_value(text: Str, name: Str) -> Text? {
+  style = without_comments(text)
+  var plain: Str? = none, important: Str? = none
+  for declaration in style.split(';') {
+    (key, some(rest)) = declaration.cut(':') else continue
+    if key.trim().lower_ascii().trim_prefix("-webkit-") != name { continue }
+
+    (value, mark) = rest.cut('!')
+    if mark is none { plain = value }
+    if mark?.trim().lower_ascii() == "important" { important = value }
+  }
+
+  (try (important else plain)).trim()
+}
+
+// As in CSS, a comment counts as a space, and one that's left open runs to the end.
+fn without_comments(style: Str) -> Text {
+  var kept = "", rest = style
+  while rest.cut_text("/*") is (before, some(comment)) {
+    kept.add("{before} ")
+    rest = comment.cut_text("*/").1 else ""
+  }
+
+  kept + rest
+}
