@@ -5,6 +5,7 @@ import scan
 import vectors { vec2 }
 import ./crayons { Paint }
 import ./picture { FillRule, Picture, Shape, Spot }
+import ./svg_properties { property }
 import ./svg_syntax { Transform, Unreadable }
 
 // A corner may be this many times the picture's size away from it. Any farther, and cropping its
@@ -13,25 +14,6 @@ const max_distance = 1e6
 
 // A smooth curve would stand out among the shards.
 const ellipse_sides = 12
-
-// Properties that aren't read, each with the value at which it changes nothing.
-const unread_properties: List<(Text, Text)> = [
-  ("all", ""),
-  ("background-image", "none"),
-  ("clip-path", "none"),
-  ("content-visibility", "visible"),
-  ("filter", "none"),
-  ("mask", "none"),
-  ("mask-image", "none"),
-  ("mix-blend-mode", "normal"),
-  ("offset", "none"),
-  ("offset-path", "none"),
-  ("requiredExtensions", ""),
-  ("rotate", "none"),
-  ("scale", "none"),
-  ("systemLanguage", ""),
-  ("translate", "none"),
-]
 
 pub data BadPicture { line: Int, reason: Text }
 
@@ -178,13 +160,7 @@ fn Reader.add_shape(edit self, tag: Tag, style: Style) {
   figure = Figure.from_name(tag.name)
     else fail Unreadable { reason: "<{tag.name}> isn't supported, so redraw it as polygons" }
   paint = style.fill else return
-  for name in [
-    "x", "y", "width", "height", "cx", "cy", "r", "rx", "ry", "d", "inline-size", "block-size",
-  ] {
-    if declared(tag, name) is not none {
-      fail Unreadable { reason: "{name} isn't supported in a style, so make it an attribute" }
-    }
-  }
+  svg_properties.refuse_styled_geometry(tag)
 
   polygons = figure.polygons(tag).map(corners => corners.map(spot => style.transform.apply(spot)))
   if not polygons.all(corners => corners.all(is_near)) {
@@ -254,27 +230,12 @@ fn is_zero(opacity: Str) -> Bool {
 }
 
 fn restyle(inherited: Style, tag: Tag) -> Style {
-  for (name, harmless) in unread_properties {
-    if property(tag, name) is some(value) and not value.equals_no_case_ascii(harmless) {
-      fail Unreadable { reason: "{name} isn't supported" }
-    }
-  }
-
-  for name in ["opacity", "fill-opacity", "visibility", "display"] {
-    if property(tag, name) is some(value) and value.contains("(") {
-      fail Unreadable { reason: "the {name} \"{value}\" isn't a plain value" }
-    }
-  }
-
-  // CSS has its own way to write a transform, and a browser ignores the attribute's way there.
-  if declared(tag, "transform") is some(text) and text != "none" {
-    fail Unreadable { reason: "transform isn't supported in a style, so make it an attribute" }
-  }
+  svg_properties.refuse_unread(tag)
 
   var style = inherited
   if property(tag, "transform") is some(text) and text != "none" {
     transform = svg_syntax.transform(text)
-    if transform != Transform.scale(1.0, 1.0) { refuse_other_origin(tag) }
+    if transform != Transform.scale(1.0, 1.0) { svg_properties.refuse_other_origin(tag) }
     style.transform = inherited.transform.after(transform)
   }
 
@@ -287,21 +248,6 @@ fn restyle(inherited: Style, tag: Tag) -> Style {
   style
 }
 
-// A transform is only read as working around (0, 0). That of <svg> works around its middle.
-fn refuse_other_origin(tag: Tag) {
-  if tag.name == "svg" {
-    fail Unreadable { reason: "<svg> can't have a transform, so put it on a <g>" }
-  }
-
-  if (property(tag, "transform-origin") else "0 0") is not "0 0" | "0px 0px" {
-    fail Unreadable { reason: "transform-origin isn't supported" }
-  }
-
-  if (declared(tag, "transform-box") else "view-box") != "view-box" {
-    fail Unreadable { reason: "transform-box isn't supported" }
-  }
-}
-
 fn read_fill(fill: Str) -> Paint? {
   if fill.equals_no_case_ascii("none") { return none }
 
@@ -309,14 +255,6 @@ fn read_fill(fill: Str) -> Paint? {
     else fail Unreadable { reason: "the fill \"{fill}\" isn't a plain color" }
   if paint.color.alpha() == 0 { none } else { paint }
 }
-
-// The style attribute wins over an attribute with the property's name.
-fn property(tag: Tag, name: Str) -> Text? {
-  value = declared(tag, name) else (try tag.get(name.lower_ascii())).trim()
-  if value.lower_ascii() is "inherit" | "unset" { none } else { value }
-}
-
-fn declared(tag: Tag, name: Str) -> Text? { svg_syntax.style_value(try tag.get("style"), name) }
 
 // The elements that can be read as polygons.
 type Figure = polygon | polyline | path | rect | circle | ellipse
