@@ -6,6 +6,7 @@ import ./drawings
 import ./printout { Wax, expect_solvable, read_printout }
 
 const flag = "<svg viewBox='0 0 3 2'><rect width='1' height='2' fill='blue'/><rect x='2' width='1' height='2' fill='red'/></svg>"
+const sky = "<rect width='100' height='100' fill='skyblue'/>"
 
 fn with_tool(scene: fn()) {
   scenarios.run(main, autostart: false, files: [("flag.svg", flag)], scene)
@@ -17,13 +18,36 @@ fn refused(exit_code: Int, message: Str) -> CommandResult {
   CommandResult { exit_code, stderr: "color-by-answer: {message}\n" }
 }
 
+fn expect_nothing_saved() {
+  expect read_file("sheet.svg") is none and read_file("key.svg") is none
+}
+
+fn expect_sound_pages() {
+  expect_solvable(read_printout(saved("sheet.svg")), read_printout(saved("key.svg")))
+}
+
+// Returns what's said of a picture after its files' names, with one shard for each patch of color.
+fn summary_of(view: Str, body: Str, options: Str = "") -> Text {
+  write_file("picture.svg", "<svg viewBox='{view}'>{body}</svg>")
+  outcome = run_command("picture.svg --shards 1 {options}")
+  expect outcome.exit_code == 0
+  expect_sound_pages()
+  outcome.stdout.strip_prefix("Saved sheet.svg and key.svg.\n") else panic("the files are named")
+}
+
+fn summary_of_stripes(fills: [Str], options: Str = "") -> Text {
+  stripes =
+    List.filled_by(fills.size, x => "<rect x='{x}' width='1' height='2' fill='{fills[x]}'/>")
+  summary_of("0 0 {fills.size} 2", stripes.join(""), options)
+}
+
 test "it saves a sheet and its key" with scenarios {
   with_tool(() => {
     expect run_command("flag.svg -n 3") == CommandResult {
       stdout: "Saved sheet.svg and key.svg.\n3 problems, and 0 shards already filled. Crayons: blue, red, white.\n",
     }
 
-    expect_solvable(read_printout(saved("sheet.svg")), read_printout(saved("key.svg")))
+    expect_sound_pages()
   })
 }
 
@@ -63,7 +87,7 @@ test "what can't be done is explained, and nothing is saved" with scenarios {
       == refused(2, "--problems: the limit for divide is a number from 2 to 100")
     expect run_command("flag.svg --shards 0").exit_code == 2
     expect run_command("flag.svg --sheet nowhere/sheet.svg").exit_code == 3
-    expect read_file("sheet.svg") is none and read_file("key.svg") is none
+    expect_nothing_saved()
   })
 }
 
@@ -85,7 +109,8 @@ test "one new file for both the sheet and its key is refused, and nothing is sav
   with_tool(() => {
     expect run_command("flag.svg {each("--sheet key.svg", "--sheet a.svg --key ./a.svg")}")
       == refused(2, "--sheet and --key are the same file")
-    expect ["a.svg", "sheet.svg", "key.svg"].all(name => read_file(name) is none)
+    expect_nothing_saved()
+    expect read_file("a.svg") is none
   })
 }
 
@@ -124,21 +149,6 @@ test "the teacher is told when two colors share a crayon" with scenarios {
   })
 }
 
-// Returns what's said of a picture after its files' names, with one shard for each patch of color.
-fn summary_of(view: Str, body: Str, options: Str = "") -> Text {
-  write_file("picture.svg", "<svg viewBox='{view}'>{body}</svg>")
-  outcome = run_command("picture.svg --shards 1 {options}")
-  expect outcome.exit_code == 0
-  expect_solvable(read_printout(saved("sheet.svg")), read_printout(saved("key.svg")))
-  outcome.stdout.strip_prefix("Saved sheet.svg and key.svg.\n") else panic("the files are named")
-}
-
-fn summary_of_stripes(fills: [Str], options: Str = "") -> Text {
-  stripes =
-    List.filled_by(fills.size, x => "<rect x='{x}' width='1' height='2' fill='{fills[x]}'/>")
-  summary_of("0 0 {fills.size} 2", stripes.join(""), options)
-}
-
 test "each crayon's name in the legend matches its swatch, and the picture's color" with scenarios {
   expect Wax.all.map(wax => wax.name) == Crayon.all.map(crayon => crayon.name)
   with_tool(() => {
@@ -151,8 +161,6 @@ test "each crayon's name in the legend matches its swatch, and the picture's col
     }
   })
 }
-
-const sky = "<rect width='100' height='100' fill='skyblue'/>"
 
 test "a gray elephant is gray in the legend and on the key" with scenarios {
   with_tool(() => {
@@ -332,9 +340,8 @@ test "a small shard gets a problem once the long numbers can't come up" with sce
 // Returns the different pairs of numbers that are printed beside the signs.
 fn printed_numbers(options: Str) -> Set<Text> {
   expect run_command("flag.svg {options}").exit_code == 0
-  sheet = read_printout(saved("sheet.svg"))
-  expect_solvable(sheet, read_printout(saved("key.svg")))
-  Set.of(sheet.shards.map(shard => {
+  expect_sound_pages()
+  Set.of(read_printout(saved("sheet.svg")).shards.map(shard => {
     (left, _, right) = shard.problem()
     "{max(left, right)},{min(left, right)}"
   }))
@@ -369,7 +376,7 @@ test "choices that can't be met are explained, and nothing is saved" with scenar
       ("--smallest 10000", "these choices allow no problem for add:20 or subtract:20"),
     )
     expect run_command("flag.svg {options}") == refused(2, message)
-    expect read_file("sheet.svg") is none and read_file("key.svg") is none
+    expect_nothing_saved()
   })
 }
 
@@ -378,7 +385,7 @@ test "a malformed or out-of-range choice is a wrong command" with scenarios {
     option = each("--smallest=0", "--smallest=10001", "--smallest=x", "--regroup=some", "--tables=")
     outcome = run_command("flag.svg -p add,multiply {option}")
     expect outcome.exit_code == 2 and outcome.stderr.contains(option.cut('=').0)
-    expect read_file("sheet.svg") is none and read_file("key.svg") is none
+    expect_nothing_saved()
   })
 }
 
@@ -486,7 +493,7 @@ test "a picture that stand-ins would erase is refused, and nothing is saved" wit
     )
     write_file("picture.svg", "<svg viewBox='0 0 100 100'>{body}</svg>")
     expect run_command("picture.svg --without '{list}'") == one_color(named)
-    expect read_file("sheet.svg") is none and read_file("key.svg") is none
+    expect_nothing_saved()
   })
 }
 
@@ -508,7 +515,7 @@ test "an empty list or an unknown crayon is explained, and nothing is saved" wit
       2,
       "--without: \"{unknown}\" isn't one of the crayons, which are black, blue, brown, dark blue, dark green, dark red, gray, green, lavender, light blue, light green, magenta, orange, peach, pink, purple, red, tan, turquoise, white, yellow",
     )
-    expect read_file("sheet.svg") is none and read_file("key.svg") is none
+    expect_nothing_saved()
   })
 }
 
@@ -529,7 +536,7 @@ test "a strong color with no colored crayon left is explained, and nothing is sa
       1,
       "the picture needs red or another colored crayon, but --without leaves none, and black, gray or white can't stand in for a strong color",
     )
-    expect read_file("sheet.svg") is none and read_file("key.svg") is none
+    expect_nothing_saved()
   })
 }
 
@@ -591,7 +598,7 @@ test "missing crayons never turn a picture into a sheet of one color" (seed: Int
     if crayons_shown("redrawn-key").size == 1
         and refusal_for_one_color("picture-key", missing) is some(refusal) {
       expect outcome == refusal
-      expect read_file("sheet.svg") is none and read_file("key.svg") is none
+      expect_nothing_saved()
     } else {
       expect outcome.exit_code == 0 and saved("key.svg") == saved("redrawn-key")
     }
@@ -642,9 +649,8 @@ fn expect_stand_ins_at_random(seed: Int) {
 
     expect outcome.exit_code == 0
     expect saved("sheet.svg") == saved("redrawn") and saved("key.svg") == saved("redrawn-key")
-    key = read_printout(saved("key.svg"))
-    expect_solvable(read_printout(saved("sheet.svg")), key)
-    drawing.expect_shown_by(key)
+    expect_sound_pages()
+    drawing.expect_shown_by(read_printout(saved("key.svg")))
     for page in [saved("sheet.svg"), saved("key.svg")] {
       expect not missing.any(wax => page.contains(wax.swatch) or page.contains(">{wax.caption}<"))
     }
