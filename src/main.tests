@@ -1,10 +1,9 @@
-// These tests run the real main on a simulated machine.
-import random
+// These tests run the real main on a simulated machine. They cover making a sheet, refusing a
+// picture and saving the files. The main_*.tests files use the helpers here for other subjects.
 import server/scenarios { CommandResult, main_host, read_file, run_command, write_file }
-import ./crayons { Crayon }
-import ./printout { Wax, expect_solvable, read_printout }
+import ./printout { expect_solvable, read_printout }
 
-const flag = "<svg viewBox='0 0 3 2'><rect width='1' height='2' fill='blue'/><rect x='2' width='1' height='2' fill='red'/></svg>"
+pub const flag = "<svg viewBox='0 0 3 2'><rect width='1' height='2' fill='blue'/><rect x='2' width='1' height='2' fill='red'/></svg>"
 pub const sky = "<rect width='100' height='100' fill='skyblue'/>"
 
 pub fn with_tool(scene: fn()) {
@@ -66,6 +65,31 @@ test "the options choose the problems, the paper and the files, and a seed repea
   })
 }
 
+test "squares that only overlap at a corner each get a problem, or come filled" with scenarios {
+  with_tool(() => {
+    first = "<rect width='50.05' height='50.05' fill='red'/>"
+    second = "<rect x='49.95' y='49.95' width='50.05' height='50.05' fill='red'/>"
+    expect summary_of("0 0 100 100", "{sky}{first}{second}")
+      == "4 problems, and 0 shards already filled. Crayons: light blue, red.\n"
+
+    large = "<rect x='50' y='50' width='50' height='50' fill='red'/>"
+    small = "<rect x='47' y='47' width='3.1' height='3.1' fill='red'/>"
+    expect summary_of("0 0 100 100", "{sky}{large}{small}")
+      == "2 problems, and 1 shard already filled. Crayons: light blue, red.\n"
+  })
+}
+
+test "stripes with hairline gaps between them make one shard" with scenarios {
+  with_tool(() => {
+    stripes = List.filled_by(12, i => {
+      "<rect x='{(2.09 * F64(i)).to_fixed(2)}' width='2.08' height='100' fill='red'/>"
+    })
+
+    expect summary_of("0 0 100 100", sky + stripes.join(""))
+      == "2 problems, and 0 shards already filled. Crayons: light blue, red.\n"
+  })
+}
+
 test "what can't be done is explained, and nothing is saved" with scenarios {
   with_tool(() => {
     write_file("words.svg", "<svg viewBox='0 0 9 9'>\n<text>Hi</text></svg>")
@@ -90,6 +114,32 @@ test "what can't be done is explained, and nothing is saved" with scenarios {
   })
 }
 
+test "a picture whose only shape is out of view is refused" with scenarios {
+  with_tool(() => {
+    write_file("away.svg", "<svg viewBox='0 0 9 9'><rect x='20' width='9' height='9'/></svg>")
+    expect run_command("away.svg") == refused(1, "none of the picture's filled shapes can be seen")
+  })
+}
+
+type Step = Int where -3 <= it <= 6
+type Length = Int where 0 <= it <= 4
+
+test "a sheet is made just when some of a shape is in view" (
+  x: Step,
+  y: Step,
+  width: Length,
+  height: Length,
+) with scenarios {
+  with_tool(() => {
+    shape =
+      "<rect x='{x}' y='{y}' width='{width}' height='{height}' fill='{each("red", "white")}'/>"
+    write_file("picture.svg", "<svg viewBox='0 0 3 3'>{shape}</svg>")
+    is_seen = max(x, 0) < min(x + width, 3) and max(y, 0) < min(y + height, 3)
+    expect run_command("picture.svg -n 1").exit_code == if is_seen { 0 } else { 1 }
+    expect (read_file("sheet.svg") is not none) == is_seen
+  })
+}
+
 test "the picture isn't overwritten" with scenarios {
   with_tool(() => {
     write_file("key.svg", flag)
@@ -110,6 +160,15 @@ test "one new file for both the sheet and its key is refused, and nothing is sav
       == refused(2, "--sheet and --key are the same file")
     expect_nothing_saved()
     expect read_file("a.svg") is none
+  })
+}
+
+test "the teacher is told when a sheet is left without its key" with scenarios {
+  with_tool(() => {
+    expect run_command("flag.svg -n 3 --key nowhere/key.svg") == refused(
+      3,
+      "the sheet was saved, but not its key: \"nowhere/key.svg\": no such file or folder",
+    )
   })
 }
 
@@ -137,159 +196,5 @@ test "whatever the files are called, a command that fails saves nothing, or says
 
     // Only the disk knows whether case matters.
     if is_changed and outcome.exit_code == 2 { expect ignores_case and [sheet, key].has("A.svg") }
-  })
-}
-
-test "the teacher is told when two colors share a crayon" with scenarios {
-  with_tool(() => {
-    write_file("reds.svg", flag.replace("blue", "#e01010"))
-    expect run_command("reds.svg -n 3").stdout
-      .ends_with("Crayons: red, white.\nMore than one of the picture's colors became red.\n")
-  })
-}
-
-test "each crayon's name in the legend matches its swatch, and the picture's color" with scenarios {
-  expect Wax.all.map(wax => wax.name) == Crayon.all.map(crayon => crayon.name)
-  with_tool(() => {
-    for wax in Wax.all {
-      name = wax.caption.trim_prefix("leave ")
-      expect summary_of_stripes([wax.css])
-        == "1 problem, and 0 shards already filled. Crayons: {name}.\n"
-      expect read_printout(saved("sheet.svg")).crayons.map(crayon => (crayon.words[1], crayon.fill))
-        == [(wax.caption, wax.swatch)]
-    }
-  })
-}
-
-test "a gray elephant is gray in the legend and on the key" with scenarios {
-  with_tool(() => {
-    grass = "<rect y='80' width='100' height='20' fill='green'/>"
-    elephant = "<polygon fill='#cccccc' points='10,70 12,35 25,22 45,28 80,30 90,45 88,80 74,80 72,62 50,62 48,80 34,80 32,52 22,48 20,70'/>"
-    expect summary_of("0 0 100 100", "{sky}{grass}{elephant}")
-      == "4 problems, and 0 shards already filled. Crayons: gray, green, light blue.\n"
-
-    key = read_printout(saved("key.svg"))
-    expect key.crayons.first_where(crayon => crayon.words[1] == "gray")?.fill == "#969696"
-    expect key.shards.map(shard => shard.fill).sorted()
-      == ["#229c3a", "#969696", "#9bd4f5", "#9bd4f5"]
-  })
-}
-
-test "a gray speck comes filled with gray" with scenarios {
-  with_tool(() => {
-    speck = "<rect x='20' y='20' width='2' height='2' style='fill:#ccc'/>"
-    expect summary_of("0 0 100 100", "{sky}{speck}")
-      == "1 problem, and 1 shard already filled. Crayons: light blue.\n"
-    expect read_printout(saved("sheet.svg")).shards.map(shard => shard.fill).sorted()
-      == ["#969696", "none"]
-  })
-}
-
-test "squares that only overlap at a corner each get a problem, or come filled" with scenarios {
-  with_tool(() => {
-    first = "<rect width='50.05' height='50.05' fill='red'/>"
-    second = "<rect x='49.95' y='49.95' width='50.05' height='50.05' fill='red'/>"
-    expect summary_of("0 0 100 100", "{sky}{first}{second}")
-      == "4 problems, and 0 shards already filled. Crayons: light blue, red.\n"
-
-    large = "<rect x='50' y='50' width='50' height='50' fill='red'/>"
-    small = "<rect x='47' y='47' width='3.1' height='3.1' fill='red'/>"
-    expect summary_of("0 0 100 100", "{sky}{large}{small}")
-      == "2 problems, and 1 shard already filled. Crayons: light blue, red.\n"
-  })
-}
-
-test "stripes with hairline gaps between them make one shard" with scenarios {
-  with_tool(() => {
-    stripes = List.filled_by(12, i => {
-      "<rect x='{(2.09 * F64(i)).to_fixed(2)}' width='2.08' height='100' fill='red'/>"
-    })
-
-    expect summary_of("0 0 100 100", sky + stripes.join(""))
-      == "2 problems, and 0 shards already filled. Crayons: light blue, red.\n"
-  })
-}
-
-test "the list of crayons keeps grays and colors apart" with scenarios {
-  with_tool(() => {
-    (left, right, crayons) = each(
-      ("#555555", "brown", "brown, gray"),
-      ("#4f4f4f", "#dfdfdf", "black, gray"),
-      ("#505050", "#e0e0e0", "gray, white"),
-      ("#c4c9d4", "#c4c9d5", "gray, light blue"),
-      ("steelblue", "gray", "blue, gray"),
-    )
-    expect summary_of_stripes([left, right])
-      == "2 problems, and 0 shards already filled. Crayons: {crayons}.\n"
-  })
-}
-
-test "the teacher is told when two grays share a crayon" with scenarios {
-  with_tool(() => {
-    expect summary_of_stripes(["lightgray", "red", "rgb(206,206,206)"])
-      == "3 problems, and 0 shards already filled. Crayons: gray, red.\nMore than one of the picture's colors became gray.\n"
-  })
-}
-
-test "the teacher is told when a sheet is left without its key" with scenarios {
-  with_tool(() => {
-    expect run_command("flag.svg -n 3 --key nowhere/key.svg") == refused(
-      3,
-      "the sheet was saved, but not its key: \"nowhere/key.svg\": no such file or folder",
-    )
-  })
-}
-
-test "the teacher is told when a pale shape disappears into the bare paper" with scenarios {
-  with_tool(() => {
-    expect summary_of(
-      "0 0 3 2",
-      "<rect width='1' height='2' fill='beige'/><rect x='2' width='1' height='2' fill='red'/>",
-    )
-      == "2 problems, and 0 shards already filled. Crayons: red, white.\nMore than one of the picture's colors became white.\n"
-  })
-}
-
-test "bare paper gives the same notices as a white shape in its place" (
-  is_painted: [Bool; 3],
-  seed: Int,
-) with scenarios {
-  var rng = random.new(seed)
-  fills = List.filled_by(3, _ => ["white", "beige", "#eee", "red", "#e01010"][rng.below(5)])
-  with_tool(() => {
-    var bare = "<rect x='3' width='1' height='2' fill='blue'/>", painted = copy bare
-    for x, fill in fills {
-      stripe = "<rect x='{x}' width='1' height='2' fill='{if is_painted[x] { fill[..] } else { "white" }}'/>"
-      painted.add(stripe)
-      if is_painted[x] { bare.add(stripe) }
-    }
-
-    expect summary_of("0 0 4 2", bare) == summary_of("0 0 4 2", painted)
-  })
-}
-
-test "a picture whose only shape is out of view is refused" with scenarios {
-  with_tool(() => {
-    write_file("away.svg", "<svg viewBox='0 0 9 9'><rect x='20' width='9' height='9'/></svg>")
-    expect run_command("away.svg") == refused(1, "none of the picture's filled shapes can be seen")
-  })
-}
-
-type Step = Int where -3 <= it <= 6
-type Length = Int where 0 <= it <= 4
-
-test "a sheet is made just when some of a shape is in view" (
-  x: Step,
-  y: Step,
-  width: Length,
-  height: Length,
-) with scenarios {
-  with_tool(() => {
-    shape =
-      "<rect x='{x}' y='{y}' width='{width}' height='{height}' fill='{each("red", "white")}'/>"
-    write_file("picture.svg", "<svg viewBox='0 0 3 3'>{shape}</svg>")
-    is_seen = max(x, 0) < min(x + width, 3) and max(y, 0) < min(y + height, 3)
-    expect run_command("picture.svg -n 1").exit_code == if is_seen { 0 } else { 1 }
-    expect (read_file("sheet.svg") is not none) == is_seen
   })
 }
