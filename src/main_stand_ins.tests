@@ -2,7 +2,7 @@
 import random
 import server/scenarios { CommandResult, run_command, write_file }
 import ./crayons { Paint, Tub }
-import ./drawings
+import ./drawings { Drawing }
 import ./main {
   expect_nothing_saved, expect_sound_pages, refused, saved, sky, summary_of, summary_of_stripes,
   with_tool,
@@ -132,10 +132,9 @@ test "a picture that stand-ins would erase is refused, and nothing is saved" wit
   })
 }
 
-fn without_colors() -> Text {
-  colored = Wax.all.filter(wax => wax is not :black | :gray | :white)
-  "--without '{colored.map(wax => wax.caption).join(",")}'"
-}
+fn without(missing: [Wax]) -> Text { "--without '{missing.map(wax => wax.caption).join(",")}'" }
+
+fn colored_crayons() -> List<Wax> { Wax.all.filter(wax => wax is not :black | :gray | :white) }
 
 test "a strong color with no colored crayon left is explained, and nothing is saved"
     with scenarios {
@@ -145,7 +144,7 @@ test "a strong color with no colored crayon left is explained, and nothing is sa
       "red.svg",
       "<svg viewBox='0 0 100 100'><rect width='{size}' height='{size}' fill='red'/></svg>",
     )
-    expect run_command("red.svg {without_colors()}") == refused(
+    expect run_command("red.svg {without(colored_crayons())}") == refused(
       1,
       "the picture needs red or another colored crayon, but --without leaves none, and black, gray or white can't stand in for a strong color",
     )
@@ -157,7 +156,7 @@ test "a strong color that's covered up or out of view needs no crayon" with scen
   with_tool(() => {
     unseen = "<rect x='{each(0, 5)}' width='1' height='2' fill='red'/>"
     slate = "<rect width='1' height='2' fill='slategray'/>"
-    expect summary_of("0 0 2 2", "{unseen}{slate}", without_colors())
+    expect summary_of("0 0 2 2", "{unseen}{slate}", without(colored_crayons()))
       == "2 problems, and 0 shards already filled. Crayons: gray, white.\n"
   })
 }
@@ -187,7 +186,6 @@ test "missing crayons never turn a picture into a sheet of one color" (seed: Int
   ]
   family = families[rng.below(families.size)]
   missing = [Wax.tan] + family.filter(wax => wax != :white and rng.chance(0.6))
-  list = missing.map(wax => wax.caption).join(",")
   for x in 0..3 {
     place = match if x == 0 { Part.backdrop } else { Part.all[rng.below(4)] } {
       :stripe => "x='{30 * x}' width='20' height='100'"
@@ -198,7 +196,7 @@ test "missing crayons never turn a picture into a sheet of one color" (seed: Int
 
     wax = family[rng.below(3)]
     body.add("<rect {place} fill='{wax.css}'/>")
-    redrawn.add("<rect {place} fill='{stand_in_for(wax, list).css}'/>")
+    redrawn.add("<rect {place} fill='{stand_in_for(wax, missing).css}'/>")
   }
 
   with_tool(() => {
@@ -207,7 +205,7 @@ test "missing crayons never turn a picture into a sheet of one color" (seed: Int
       expect run_command("{name}.svg -n 1 --sheet {name} --key {name}-key").exit_code == 0
     }
 
-    outcome = run_command("picture.svg -n 1 --without '{list}'")
+    outcome = run_command("picture.svg -n 1 {without(missing)}")
     if crayons_shown("redrawn-key").size == 1
         and refusal_for_one_color("picture-key", missing) is some(refusal) {
       expect outcome == refusal
@@ -218,54 +216,76 @@ test "missing crayons never turn a picture into a sheet of one color" (seed: Int
   })
 }
 
-fn stand_in_for(wax: Wax, list: Str) -> Wax {
+fn stand_in_for(wax: Wax, missing: [Wax]) -> Wax {
   paint = Paint.from_css(wax.css) else panic("it's a color")
-  Wax.all[Int(paint.with_stand_in(Tub.without([list])).crayon)]
+  tub = Tub.without(missing.map(each => "{each.caption}"))
+  Wax.all[Int(paint.with_stand_in(tub).crayon)]
 }
 
-fn expect_stand_ins_at_random(seed: Int) {
-  var rng = random.new(seed)
-  var drawing = drawings.random_drawing(edit rng)
-
-  // From one crayon to all but one, so that a colored one may have to do for every strong color.
-  var colored = Wax.all.filter(wax => wax is not :black | :gray | :white)
+// From one crayon to all but one, so that a colored one may have to do for every strong color.
+fn random_missing(edit rng: random.Rng) -> List<Wax> {
+  var colored = colored_crayons()
   rng.shuffle(edit colored)
   colored.truncate(rng.between(1, colored.size - 1))
-  missing = colored + [Wax.black, Wax.gray].filter(_ => rng.chance(0.5))
-  list = missing.map(wax => wax.caption).join(",")
+  colored + [Wax.black, Wax.gray].filter(_ => rng.chance(0.5))
+}
 
-  original = drawing.svg()
+fn redrawn_in_stand_ins(take drawing: Drawing, missing: [Wax]) -> Drawing {
   for edit figure in drawing.figures {
     if not missing.has(figure.wax) { continue }
-    stand_in = stand_in_for(figure.wax, list)
+    stand_in = stand_in_for(figure.wax, missing)
     figure.markup = figure.markup.replace("'{figure.wax.css}'", "'{stand_in.css}'")
     figure.wax = stand_in
   }
 
+  drawing
+}
+
+fn run_on(drawing: Drawing, options: Str) -> CommandResult {
+  write_file("picture.svg", drawing.svg())
+  run_command("picture.svg -n 12 {options}")
+}
+
+fn nothing_in_view() -> CommandResult {
+  refused(1, "none of the picture's filled shapes can be seen")
+}
+
+// Works out whether the drawing has to be refused, from runs in which no crayon is missing.
+fn refusal_due(drawing: Drawing, missing: [Wax]) -> CommandResult? {
+  redrawn = redrawn_in_stand_ins(drawing, missing)
+  is_unseen = run_on(redrawn, "--sheet redrawn --key redrawn-key") == nothing_in_view()
+  if (is_unseen or crayons_shown("redrawn-key").size == 1)
+      and run_on(drawing, "--sheet plain --key plain-key") != nothing_in_view()
+      and refusal_for_one_color("plain-key", missing) is some(refusal) {
+    return refusal
+  }
+
+  if is_unseen { nothing_in_view() } else { none }
+}
+
+// The pages have to be just those of the drawing with its stand-ins written in.
+fn expect_colored_in_stand_ins(drawing: Drawing, missing: [Wax]) {
+  redrawn = redrawn_in_stand_ins(drawing, missing)
+  expect run_on(redrawn, "--sheet redrawn --key redrawn-key").exit_code == 0
+  expect run_on(drawing, without(missing)).exit_code == 0
+  expect saved("sheet.svg") == saved("redrawn") and saved("key.svg") == saved("redrawn-key")
+
+  expect_sound_pages()
+  redrawn.expect_shown_by(read_printout(saved("key.svg")))
+  for page in [saved("sheet.svg"), saved("key.svg")] {
+    expect not missing.any(wax => page.contains(wax.swatch) or page.contains(">{wax.caption}<"))
+  }
+}
+
+fn expect_stand_ins_at_random(seed: Int) {
+  var rng = random.new(seed)
+  drawing = drawings.random_drawing(edit rng)
+  missing = random_missing(edit rng)
   with_tool(() => {
-    write_file("picture.svg", original)
-    write_file("redrawn.svg", drawing.svg())
-    outcome = run_command("picture.svg -n 12 --without '{list}'")
-    unseen = refused(1, "none of the picture's filled shapes can be seen")
-    is_unseen = run_command("redrawn.svg -n 12 --sheet redrawn --key redrawn-key") == unseen
-    if (is_unseen or crayons_shown("redrawn-key").size == 1)
-        and run_command("picture.svg -n 12 --sheet plain --key plain-key") != unseen
-        and refusal_for_one_color("plain-key", missing) is some(refusal) {
-      expect outcome == refusal
-      return
-    }
-
-    if is_unseen {
-      expect outcome == unseen
-      return
-    }
-
-    expect outcome.exit_code == 0
-    expect saved("sheet.svg") == saved("redrawn") and saved("key.svg") == saved("redrawn-key")
-    expect_sound_pages()
-    drawing.expect_shown_by(read_printout(saved("key.svg")))
-    for page in [saved("sheet.svg"), saved("key.svg")] {
-      expect not missing.any(wax => page.contains(wax.swatch) or page.contains(">{wax.caption}<"))
+    if refusal_due(drawing, missing) is some(refusal) {
+      expect run_on(drawing, without(missing)) == refusal
+    } else {
+      expect_colored_in_stand_ins(drawing, missing)
     }
   })
 }
