@@ -1,8 +1,9 @@
 // Makes up SVG pictures, and says what color they have where. Like printout, it uses none of the
 // program's own geometry.
+import html
 import math { tau }
 import random
-import ./printout { Printout, Spot, Wax, sides, surround }
+import ./printout { Printout, Spot, Wax, number, rings_of, sides, surround }
 
 // The rings are in the units of the drawing's view, after any transform.
 pub data Figure { wax: Wax, is_even_odd: Bool, rings: List<List<Spot>>, markup: Text }
@@ -23,6 +24,26 @@ fn figure(element: Str, take rings: List<List<Spot>>, wax: Wax, is_even_odd: Boo
 
 pub fn polygon(ring: [Spot], wax: Wax, is_even_odd: Bool) -> Figure {
   figure("polygon points='{points(ring)}'", [copy ring], wax, is_even_odd)
+}
+
+// Reads one of the generated drawings that are kept in test/drawings/. Each figure there is a path.
+pub fn read_drawing(svg: Str) -> Drawing {
+  var view = List<F64>(), figures = List<Figure>()
+  for token in html.tokens(svg) {
+    :start(tag) = token else continue
+    if tag.get("viewbox") is some(box) {
+      view = box.words().map(word => number(word))
+      continue
+    }
+
+    path = tag.get("d") else panic("each figure is a path")
+    wax = Wax.all.first_where(each => each.css == tag.get("fill"))
+      else panic("each fill is a crayon")
+    figures.push(figure("path d='{path}'", rings_of(path), wax, tag.get("fill-rule") == "evenodd"))
+  }
+
+  [left, top, width, height] = view else panic("the drawing has a viewBox")
+  Drawing { corner: (left, top), size: (width, height), figures }
 }
 
 fn between(low: F64, high: F64, edit rng: random.Rng) -> F64 { low + (high - low) * rng.float() }

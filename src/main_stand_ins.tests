@@ -2,7 +2,7 @@
 import random
 import server/scenarios { CommandResult, run_command, write_file }
 import ./crayons { Paint, Tub }
-import ./drawings { Drawing }
+import ./drawings { Drawing, read_drawing }
 import ./main {
   expect_nothing_saved, expect_sound_pages, refused, saved, sky, summary_of, summary_of_stripes,
   with_tool,
@@ -277,7 +277,9 @@ fn expect_colored_in_stand_ins(drawing: Drawing, missing: [Wax]) {
   }
 }
 
-fn expect_stand_ins_at_random(seed: Int) {
+test "any drawing is colored in with its stand-ins, and no page has a missing crayon" (seed: Int)
+    with scenarios {
+  set_time_limit(120s)
   var rng = random.new(seed)
   drawing = drawings.random_drawing(edit rng)
   missing = random_missing(edit rng)
@@ -290,28 +292,90 @@ fn expect_stand_ins_at_random(seed: Int) {
   })
 }
 
-test "any drawing is colored in with its stand-ins, and no page has a missing crayon" (seed: Int)
-    with scenarios {
-  set_time_limit(120s)
-  expect_stand_ins_at_random(seed)
-}
+// The test above once failed on each of these.
+const out_of_view: Str = embed "../test/drawings/out_of_view.svg"
+const lone_sliver: Str = embed "../test/drawings/lone_sliver.svg"
+const white_hairline_tip: Str = embed "../test/drawings/white_hairline_tip.svg"
+const white_patch_with_tip: Str = embed "../test/drawings/white_patch_with_tip.svg"
+const two_hairlines: Str = embed "../test/drawings/two_hairlines.svg"
 
 test "a drawing with nothing in view is still refused when crayons are missing" with scenarios {
-  expect_stand_ins_at_random(2_121_952)
+  drawing = read_drawing(out_of_view)
+  missing: List<Wax> = [
+    :tan,
+    :pink,
+    :purple,
+    :dark_green,
+    :blue,
+    :red,
+    :lavender,
+    :yellow,
+    :brown,
+    :green,
+    :black,
+    :gray,
+  ]
+  with_tool(() => {
+    expect run_on(drawing, without(missing)) == nothing_in_view()
+  })
 }
 
 test "a lone sliver whose stand-in is white is refused" with scenarios {
-  expect_stand_ins_at_random(1_468_509_144)
+  drawing = read_drawing(lone_sliver)
+  missing: List<Wax> = [
+    :dark_blue,
+    :lavender,
+    :brown,
+    :pink,
+    :dark_red,
+    :turquoise,
+    :yellow,
+    :green,
+    :purple,
+    :dark_green,
+    :light_green,
+    :red,
+    :orange,
+    :tan,
+    :light_blue,
+    :peach,
+    :black,
+    :gray,
+  ]
+  with_tool(() => {
+    expect run_on(drawing, without(missing)) == one_color("gray")
+  })
 }
 
 test "the tip of a white hairline stays white among stand-ins" with scenarios {
-  expect_stand_ins_at_random(1_245_321)
+  drawing = read_drawing(white_hairline_tip)
+  missing: List<Wax> = [:dark_blue, :lavender, :dark_red, :light_green, :blue, :red, :gray]
+  with_tool(() => expect_colored_in_stand_ins(drawing, missing))
 }
 
 test "a small white patch with a thin tip isn't taken for a junction of gaps" with scenarios {
-  expect_stand_ins_at_random(-813)
+  drawing = read_drawing(white_patch_with_tip)
+  missing: List<Wax> = [
+    :yellow,
+    :turquoise,
+    :dark_blue,
+    :tan,
+    :peach,
+    :magenta,
+    :light_blue,
+    :dark_red,
+    :blue,
+    :orange,
+    :pink,
+    :lavender,
+    :light_green,
+    :gray,
+  ]
+  with_tool(() => expect_colored_in_stand_ins(drawing, missing))
 }
 
 test "two hairlines side by side may both take a neighbor's crayon" with scenarios {
-  expect_stand_ins_at_random(20_001)
+  drawing = read_drawing(two_hairlines)
+  missing: List<Wax> = [:green, :magenta, :blue]
+  with_tool(() => expect_colored_in_stand_ins(drawing, missing))
 }

@@ -47,9 +47,9 @@ pub table Wax | css: Str     | caption: Str  | swatch: Str {
   white       | "white"      | "leave white" | "#ffffff"
 }
 
-fn number(text: Str?) -> F64 { text?.to_float() else panic("a number is missing") }
+pub fn number(text: Str?) -> F64 { text?.to_float() else panic("a number is missing") }
 
-fn rings_of(path: Str) -> List<List<Spot>> {
+pub fn rings_of(path: Str) -> List<List<Spot>> {
   path.split('Z').filter(ring => not ring.is_empty()).map(ring => {
     ring.trim_prefix("M").split(' ').map(pair => (number(pair.cut(',').0), number(pair.cut(',').1)))
   })

@@ -126,17 +126,11 @@ fn random_limits(edit rng: random.Rng) -> List<(Text, Int)> {
   limits
 }
 
-fn expect_faithful_at_random(seed: Int) {
-  var rng = random.new(seed)
-  drawing = drawings.random_drawing(edit rng)
-  limits = random_limits(edit rng)
-  sheet = expect_faithful(drawing, Request {
-    choices: choose(limits.map(((name, limit)) => "{name}:{limit}").join(",")),
-    shard_count: rng.between(1, 100),
-    paper: Paper.all[rng.below(Paper.all.size)],
-    seed,
-  })
+fn choose_within(limits: [(Text, Int)]) -> Choices {
+  choose(limits.map(((name, limit)) => "{name}:{limit}").join(","))
+}
 
+fn expect_within(limits: [(Text, Int)], sheet: Printout) {
   for shard in sheet.shards.filter(each => not each.words.is_empty()) {
     (name, least_limit) = shard.kind()
     expect limits.any(asked => asked.0 == name and least_limit <= F64(asked.1))
@@ -147,11 +141,25 @@ test "any drawing, on any paper and with any problems, gives a sheet that colors
   seed: Int,
 ) {
   set_time_limit(120s)
-  expect_faithful_at_random(seed)
+  var rng = random.new(seed)
+  drawing = drawings.random_drawing(edit rng)
+  limits = random_limits(edit rng)
+  request = Request {
+    choices: choose_within(limits),
+    shard_count: rng.between(1, 100),
+    paper: Paper.all[rng.below(Paper.all.size)],
+    seed,
+  }
+
+  expect_within(limits, expect_faithful(drawing, request))
 }
 
+const hairline_at_frame: Str = embed "../test/drawings/hairline_at_frame.svg"
+
 test "a hairline that ends at the frame doesn't take the paper's color" {
-  expect_faithful_at_random(16_747_546)
+  limits: List<(Text, Int)> = [("subtract", 20), ("multiply", 15)]
+  request = Request { choices: choose_within(limits), shard_count: 32, seed: 16_747_546 }
+  expect_within(limits, expect_faithful(drawings.read_drawing(hairline_at_frame), request))
 }
 
 fn square(corner: F64, side: F64, wax: Wax) -> drawings.Figure {
