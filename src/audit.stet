@@ -153,7 +153,7 @@ proof fn some_shard_winds(pieces: [Shard], point: Point) {
 }
 
 // The shard shares no edge with one of its color, but for those under a millimeter long, as the
-// line across a neck is.
+// line across a neck is. A long border of short edges passes this, and is left to borders.tests.
 pub spec fn stands_alone(shard: Shard, pieces: [Shard]) -> Bool {
   every other in pieces {
     other.crayon != shard.crayon or every edge in shard.region.edges {

@@ -106,14 +106,3 @@ pub fn expect_one_problem_per_shape(sheet: Printout) {
 
   expect empty_shapes == []
 }
-
-// How much blank paper there would be between two spots that are on lines.
-pub fn blank_between(a: Spot, b: Spot, sheet: Printout) -> F64 {
-  [left, top, width, height] = sheet.frame else panic("the sheet has a frame")
-  ink = [a, b].sum(((x, y)) => {
-    to_frame = min(min(x - left, left + width - x), min(y - top, top + height - y))
-    max(sheet.shards[0].stroke / 2.0, sheet.frame_stroke / 2.0 - to_frame)
-  })
-
-  ((b.0 - a.0).powi(2) + (b.1 - a.1).powi(2)).sqrt() - ink
-}

@@ -1,6 +1,7 @@
 // These tests run the real main on a simulated machine. They cover making a sheet, refusing a
 // picture and saving the files. The main_*.tests files use the helpers here for other subjects.
 import server/scenarios { CommandResult, main_host, read_file, run_command, write_file }
+import ./borders { expect_filled_shards_alone }
 import ./printout { expect_solvable, read_printout }
 
 pub const flag = "<svg viewBox='0 0 3 2'><rect width='1' height='2' fill='blue'/><rect x='2' width='1' height='2' fill='red'/></svg>"
@@ -21,7 +22,9 @@ pub fn expect_nothing_saved() {
 }
 
 pub fn expect_sound_pages() {
-  expect_solvable(read_printout(saved("sheet.svg")), read_printout(saved("key.svg")))
+  (sheet, key) = (read_printout(saved("sheet.svg")), read_printout(saved("key.svg")))
+  expect_solvable(sheet, key)
+  expect_filled_shards_alone(sheet, key)
 }
 
 // Returns what's said of a picture after its files' names, with one shard for each patch of color.

@@ -1,4 +1,5 @@
-import ./blanks { blank_between, expect_one_problem_per_shape }
+import ./blanks { expect_one_problem_per_shape }
+import ./borders { expect_filled_shards_alone }
 import ./choices { choose }
 import ./drawings { Drawing }
 import ./printout { Printout, Spot, Wax, expect_solvable, read_printout, sides }
@@ -64,17 +65,8 @@ fn expect_faithful(drawing: Drawing, request: Request) -> Printout {
   key = read_printout(svg_writer.draw(made, :key, 1))
   expect_solvable(sheet, key)
   expect_one_problem_per_shape(sheet)
+  expect_filled_shards_alone(sheet, key)
   drawing.expect_shown_by(key)
-
-  // A shard only comes filled if it has no neighbor of its color, but through a closed opening.
-  for shard in key.shards.filter(each => each.words.is_empty()) {
-    openings = sides(shard.rings).filter(((a, b)) => blank_between(a, b, sheet) > 54.0)
-    backward = Set.of(openings.map(((a, b)) => "{b} {a}"))
-    expect not key.shards.any(
-      other => other.fill == shard.fill
-        and sides(other.rings).any(((a, b)) => backward.has("{a} {b}"))
-    )
-  }
 
   sheet
 }
@@ -191,10 +183,10 @@ const rocket_svg: Str = embed "../pictures/rocket.svg"
 // Only the fish's eye is too small for a problem.
 fn expect_no_empty_shape(sample: Sample, seed: Int) {
   request = Request { choices: choose("add,subtract"), seed }
-  sheet = read_printout(
-    svg_writer.draw(draft(svg_reader.read_picture(sample.svg), request), :sheet, seed)
-  )
+  made = draft(svg_reader.read_picture(sample.svg), request)
+  sheet = read_printout(svg_writer.draw(made, :sheet, seed))
   expect_one_problem_per_shape(sheet)
+  expect_filled_shards_alone(sheet, read_printout(svg_writer.draw(made, :key, seed)))
   expect sheet.shards.count(shard => shard.words.is_empty()) == sample.filled_count
 }
 
