@@ -134,7 +134,10 @@ test "a picture that stand-ins would erase is refused, and nothing is saved" wit
 
 fn without(missing: [Wax]) -> Text { "--without '{missing.map(wax => wax.caption).join(",")}'" }
 
-fn colored_crayons() -> List<Wax> { Wax.all.filter(wax => wax is not :black | :gray | :white) }
+// White is never missing.
+fn all_but(kept: [Wax]) -> List<Wax> { Wax.all.filter(wax => wax != :white and not kept.has(wax)) }
+
+fn colored_crayons() -> List<Wax> { all_but([:black, :gray]) }
 
 test "a strong color with no colored crayon left is explained, and nothing is saved"
     with scenarios {
@@ -301,20 +304,16 @@ const two_hairlines: Str = embed "../test/drawings/two_hairlines.svg"
 
 test "a drawing with nothing in view is still refused when crayons are missing" with scenarios {
   drawing = read_drawing(out_of_view)
-  missing: List<Wax> = [
-    :tan,
-    :pink,
-    :purple,
-    :dark_green,
-    :blue,
-    :red,
-    :lavender,
-    :yellow,
-    :brown,
-    :green,
-    :black,
-    :gray,
-  ]
+  missing = all_but([
+    :dark_red,
+    :orange,
+    :light_green,
+    :turquoise,
+    :light_blue,
+    :dark_blue,
+    :magenta,
+    :peach,
+  ])
   with_tool(() => {
     expect run_on(drawing, without(missing)) == nothing_in_view()
   })
@@ -322,26 +321,7 @@ test "a drawing with nothing in view is still refused when crayons are missing" 
 
 test "a lone sliver whose stand-in is white is refused" with scenarios {
   drawing = read_drawing(lone_sliver)
-  missing: List<Wax> = [
-    :dark_blue,
-    :lavender,
-    :brown,
-    :pink,
-    :dark_red,
-    :turquoise,
-    :yellow,
-    :green,
-    :purple,
-    :dark_green,
-    :light_green,
-    :red,
-    :orange,
-    :tan,
-    :light_blue,
-    :peach,
-    :black,
-    :gray,
-  ]
+  missing = all_but([:blue, :magenta])
   with_tool(() => {
     expect run_on(drawing, without(missing)) == one_color("gray")
   })
@@ -355,22 +335,7 @@ test "the tip of a white hairline stays white among stand-ins" with scenarios {
 
 test "a small white patch with a thin tip isn't taken for a junction of gaps" with scenarios {
   drawing = read_drawing(white_patch_with_tip)
-  missing: List<Wax> = [
-    :yellow,
-    :turquoise,
-    :dark_blue,
-    :tan,
-    :peach,
-    :magenta,
-    :light_blue,
-    :dark_red,
-    :blue,
-    :orange,
-    :pink,
-    :lavender,
-    :light_green,
-    :gray,
-  ]
+  missing = all_but([:red, :green, :dark_green, :purple, :brown, :black])
   with_tool(() => expect_colored_in_stand_ins(drawing, missing))
 }
 
