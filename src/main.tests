@@ -68,6 +68,22 @@ test "the options choose the problems, the paper and the files, and a seed repea
   })
 }
 
+test "a background, a transform, a style and a fill rule work together" with scenarios {
+  with_tool(() => {
+    write_file(
+      "ring.svg",
+      """
+        <svg viewBox='0 0 100 100' style='background:yellow'>
+        <g transform='translate(20 20) scale(10)' style='/* ring */ FILL:red !important;fill:gray'>
+        <path fill-rule='evenodd' d='M0 0H6V6H0Z m2 2h2v2h-2z'/></g>
+        <text display='none'>Hi</text></svg>
+        """,
+    )
+    expect run_command("ring.svg -n 1").stdout
+      .ends_with("\n3 problems, and 0 shards already filled. Crayons: red, yellow.\n")
+  })
+}
+
 test "squares that only overlap at a corner each get a problem, or come filled" with scenarios {
   with_tool(() => {
     first = "<rect width='50.05' height='50.05' fill='red'/>"
@@ -121,6 +137,15 @@ test "a picture whose only shape is out of view is refused" with scenarios {
   with_tool(() => {
     write_file("away.svg", "<svg viewBox='0 0 9 9'><rect x='20' width='9' height='9'/></svg>")
     expect run_command("away.svg") == refused(1, "none of the picture's filled shapes can be seen")
+  })
+}
+
+test "a picture of nothing but a hairline is refused" with scenarios {
+  with_tool(() => {
+    hairline = "<rect x='50' y='10' width='0.03' height='80' fill='red'/>"
+    write_file("thin.svg", "<svg viewBox='0 0 100 100'>{hairline}</svg>")
+    expect run_command("thin.svg -n 1")
+      == refused(1, "none of the picture's filled shapes can be seen")
   })
 }
 

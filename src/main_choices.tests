@@ -19,6 +19,18 @@ test "the teacher is told how many problems and answers her choices allow" with 
   })
 }
 
+test "a second --problems, --tables or --regroup replaces the first" with scenarios {
+  with_tool(() => {
+    (options, problem_count, answer_count) = each(
+      ("-p add -p divide --tables 2-5 --tables 7", 10, 10),
+      ("-p add:11 --regroup never --regroup always", 17, 2),
+    )
+    expect summary_of_stripes(["red", "blue"], options).ends_with(
+      "allow {problem_count} different problems, with {answer_count} different answers.\n"
+    )
+  })
+}
+
 test "one problem or one answer isn't plural" with scenarios {
   with_tool(() => {
     (options, allowed) = each(

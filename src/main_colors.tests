@@ -56,6 +56,20 @@ test "the list of crayons keeps grays and colors apart" with scenarios {
   })
 }
 
+test "a color's name may get another crayon than its number" with scenarios {
+  with_tool(() => {
+    expect summary_of_stripes(["brown", "#a52a2a", "lavender", "#e6e6fa"])
+      == "4 problems, and 0 shards already filled. Crayons: brown, dark red, lavender, white.\n"
+  })
+}
+
+test "two opacities of a color count as two colors" with scenarios {
+  with_tool(() => {
+    expect summary_of_stripes(["#ff0000", "blue", "#ff000080"])
+      == "3 problems, and 0 shards already filled. Crayons: blue, red.\nMore than one of the picture's colors became red.\n"
+  })
+}
+
 test "the teacher is told when two colors share a crayon" with scenarios {
   with_tool(() => {
     write_file("reds.svg", flag.replace("blue", "#e01010"))

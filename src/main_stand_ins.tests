@@ -117,7 +117,9 @@ test "a picture that stand-ins would erase is refused, and nothing is saved" wit
     square = "<rect x='20' y='20' width='50' height='50' fill='#ccc'/>"
     field = "<rect width='100' height='100' fill='green'/>"
     speck = "<rect x='20' y='20' width='2' height='2' fill='darkgreen'/>"
+    line = "<rect x='50' y='10' width='0.15' height='80' fill='#ccc'/>"
     (body, list, named) = each(
+      (line[..], "gray", "gray"),
       (square[..], "gray", "gray"),
       ("{field}{speck}"[..], "dark green", "dark green"),
       (
@@ -161,6 +163,14 @@ test "a strong color that's covered up or out of view needs no crayon" with scen
     slate = "<rect width='1' height='2' fill='slategray'/>"
     expect summary_of("0 0 2 2", "{unseen}{slate}", without(colored_crayons()))
       == "2 problems, and 0 shards already filled. Crayons: gray, white.\n"
+  })
+}
+
+test "covered shapes can have a missing crayon named in the notice" with scenarios {
+  with_tool(() => {
+    layers = ["red", "#ee0000", "gray"].map(fill => "<rect width='2' height='2' fill='{fill}'/>")
+    expect summary_of("0 0 2 2", layers.join(""), without(colored_crayons()))
+      == "1 problem, and 0 shards already filled. Crayons: gray.\nMore than one of the picture's colors became red.\n"
   })
 }
 
