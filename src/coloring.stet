@@ -26,7 +26,7 @@ pub fn crayon_of(region: Region, picture: FramedPicture) -> Crayon {
   if outlines.find_place(region, [], hair, hair) is not none {
     nearby = picture.near(outlines.bounds_of(region).grown(hair))
     if outlines.find_place(region, nearby.shape_edges(), hair, hair) is some(point) {
-      return picture.crayon_at(point)
+      return nearby.crayon_at(point)
     }
   }
 
